@@ -1,0 +1,84 @@
+// A chord progression, and what makes one singable.
+
+import ./intervals { IntervalKind, kind_between }
+
+// `voice` is the name of who sings it. `pitch` counts equal-tempered semitones from any fixed note,
+// as MIDI numbers do. `is_held` says that this voice holds it over from the chord before.
+pub data Note { voice: Text, pitch: Int, is_held: Bool = false }
+
+// The notes may be in any order, and a voice that's silent is left out. With no notes, it's a rest.
+pub data Chord { notes: List<Note> }
+
+// Two notes that sound together. `lower` and `upper` are their positions in the chord's notes. In a
+// unison, `lower` is the one that's listed first.
+pub data Interval { chord: Size, lower: Size, upper: Size, kind: IntervalKind }
+
+pub type Mistake = repeated_voice | nothing_to_hold
+
+// `chord` is a position in the progression, counting from 0.
+pub data InvalidNote { chord: Size, voice: Text, mistake: Mistake }
+
+InvalidNote is Shown {
+  fn text(self) -> Text {
+    problem = match @mistake {
+      :repeated_voice => "has more than one note"
+      :nothing_to_hold => "holds a note that it didn't sing in the chord before"
+    }
+
+    "in the chord at index {@chord}, {@voice} {problem}"
+  }
+}
+
+// Whether each voice has at most one note in a chord, and only holds a note that it just sang.
+pub spec fn is_singable(progression: [Chord]) -> Bool {
+  every at, chord in progression {
+    every position, note in chord.notes {
+      (every earlier in 0..position { chord.notes[earlier].voice != note.voice })
+        and if note.is_held {
+          at > 0 and any sung in progression[at - 1].notes {
+            sung.voice == note.voice and sung.pitch == note.pitch
+          }
+        }
+    }
+  }
+}
+
+// Fails with the first note that can't be sung as it's written.
+pub fn check_singable(progression: [Chord]) fails InvalidNote {
+  claim succeeds == is_singable(progression)
+
+  for at, chord in progression {
+    for position, note in chord.notes {
+      if chord.notes[..position].any(earlier => earlier.voice == note.voice) {
+        fail InvalidNote { chord: at, voice: note.voice, mistake: :repeated_voice }
+      }
+
+      if note.is_held and (at == 0 or progression[at - 1].position_of(note) is none) {
+        fail InvalidNote { chord: at, voice: note.voice, mistake: :nothing_to_hold }
+      }
+    }
+  }
+}
+
+// Finds where the same voice sings the same pitch in this chord.
+pub fn Chord.position_of(self, note: Note) -> Size? {
+  @notes.find_where(sung => sung.voice == note.voice and sung.pitch == note.pitch)
+}
+
+// Lists the interval between each pair of notes in the chord at index `at`.
+pub fn intervals_in(progression: [Chord], at: Size) -> List<Interval> {
+  require at < progression.size
+
+  notes = progression[at].notes
+  var found = List<Interval>()
+  for first in 0..notes.size {
+    for second in first + 1..notes.size {
+      is_rising = notes[first].pitch <= notes[second].pitch
+      (lower, upper) = if is_rising { (first, second) } else { (second, first) }
+      kind = kind_between(notes[lower].pitch, notes[upper].pitch)
+      found.push(Interval { chord: at, lower, upper, kind })
+    }
+  }
+
+  found
+}

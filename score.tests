@@ -1,0 +1,51 @@
+fn sung(voice: Str, pitch: Int) -> Note { Note { voice, pitch } }
+fn held(voice: Str, pitch: Int) -> Note { Note { voice, pitch, is_held: true } }
+
+test "voices may enter, drop out and change places in the list" {
+  expect check_singable([
+    Chord { notes: [sung("bass", 48), sung("alto", 64)] },
+    Chord { notes: [held("alto", 64), sung("tenor", 57)] },
+    Chord { notes: [] },
+  ]) succeeds
+}
+
+test "a voice can't have two notes in a chord" {
+  chord = Chord { notes: [sung("alto", 60), sung("bass", 48), sung("alto", 64)] }
+  expect check_singable([chord]) fails InvalidNote {
+    chord: 0,
+    voice: "alto",
+    mistake: :repeated_voice,
+  }
+}
+
+test "nothing is held into the first chord" {
+  expect check_singable([Chord { notes: [held("alto", 60)] }]) fails InvalidNote {
+    chord: 0,
+    voice: "alto",
+    mistake: :nothing_to_hold,
+  }
+}
+
+test "a held note is the same pitch, in the same voice, in the chord just before" {
+  first = Chord { notes: [sung("alto", 60)] }
+  between = Chord { notes: [each(sung("alto", 62), sung("alto", 72), sung("bass", 60))] }
+  expect check_singable([first, between, Chord { notes: [held("alto", 60)] }]) fails InvalidNote {
+    chord: 2,
+    voice: "alto",
+    mistake: :nothing_to_hold,
+  }
+}
+
+test "a refusal says where the mistake is" {
+  refusal = InvalidNote { chord: 3, voice: "alto", mistake: :repeated_voice }
+  expect "{refusal}" == "in the chord at index 3, alto has more than one note"
+}
+
+test "intervals are measured upward, however the notes are listed" {
+  chord = Chord { notes: [sung("alto", 64), sung("bass", 48), sung("tenor", 64)] }
+  expect intervals_in([Chord { notes: [] }, chord], 1) == [
+    Interval { chord: 1, lower: 1, upper: 0, kind: :major_third },
+    Interval { chord: 1, lower: 0, upper: 2, kind: :unison },
+    Interval { chord: 1, lower: 1, upper: 2, kind: :major_third },
+  ]
+}
