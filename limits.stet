@@ -1,0 +1,57 @@
+// The bounds on a tuning, and the exact arithmetic that keeps a chord inside them.
+
+import ./intervals { Cents }
+
+pub type Limit = Cents where it >= 0
+
+// How far from equal temperament, sharp or flat, one voice may be and the choir as a whole may be.
+pub data Limits { max_offset: Limit, max_drift: Limit }
+
+// Whether each offset is within its limit, and so is their exact mean.
+pub spec fn Limits.allow(self, offsets: [Cents]) -> Bool {
+  (every offset in offsets { -@max_offset.units <= offset.units <= @max_offset.units })
+    and offsets.sum(offset => offset.units).abs() <= @max_drift.units * offsets.size
+}
+
+// Rounds the offsets that the search proposes to hundredths of a cent. The search keeps to the
+// limits too, but in floats, so it's this step that guarantees them.
+pub fn Limits.round(self, proposed: [F64]) -> List<Cents> {
+  claim result.size == proposed.size
+  claim @allow(result)
+
+  var offsets = proposed.map(cents => nearest(cents).clamp(-@max_offset, @max_offset))
+  allowed = i128(@max_drift.units) * offsets.size
+
+  // If too many were rounded the same way, round back those that were the closest calls.
+  while total_units(offsets).abs() > allowed {
+    direction = Int(total_units(offsets).sign())
+    voice = furthest_past(offsets, proposed, direction, @max_offset)
+    offsets[voice] -= Cents.units(direction)
+  }
+
+  offsets
+}
+
+// Returns the mean of a chord's offsets, to the nearest hundredth of a cent.
+pub fn drift_of(offsets: [Cents]) -> Cents {
+  require not offsets.is_empty()
+
+  count = i128(offsets.size)
+  Cents.units(Int((2 * total_units(offsets) + count).floor_div(2 * count)))
+}
+
+fn nearest(cents: F64) -> Cents {
+  Cents.from_float(cents, :half_even) else panic("the search only proposes finite offsets")
+}
+
+fn total_units(offsets: [Cents]) -> i128 { offsets.sum(offset => i128(offset.units)) }
+
+// Of the voices that have room to move back, finds the one that was rounded furthest in a
+// direction, which is 1 for sharp and -1 for flat.
+fn furthest_past(offsets: [Cents], proposed: [F64], direction: Int, max_offset: Limit) -> Size {
+  List
+      .filled_by(offsets.size, voice => voice)
+      .filter(voice => offsets[voice] * direction > -max_offset)
+      .max_by(voice => (F64(offsets[voice]) - proposed[voice]) * F64(direction))
+    else panic("a chord that's too sharp has a sharp voice, and likewise for flat")
+}
