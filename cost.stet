@@ -1,0 +1,72 @@
+// What it costs to tune one chord a certain way: a weighted sum of squared misses, in cents.
+
+import extra/dual
+import ./intervals { Weight }
+
+// Asks that the upper voice's offset be `cents` above the lower one's.
+pub data Stretch { lower: Size, upper: Size, cents: F64, weight: Weight }
+
+// Asks that a voice's offset be `cents`.
+pub data Anchor { voice: Size, cents: F64, weight: Weight }
+
+pub type Cost { pub readonly voices: Size, stretches: List<Stretch>, anchors: List<Anchor> }
+
+// Weights are scaled so that the heaviest interval's is 1. Floats can't balance them against each
+// other, or against the tie-break, beyond this range.
+const lightest = 1e-6
+const heaviest = 1e6
+
+// Every voice is drawn to the choir's level by this weight. It's too faint to be heard, but it
+// settles what nothing else does, so that there's just one cheapest tuning.
+const tie_break = 1e-10
+
+// `level` is the offset that a voice takes if nothing else decides it.
+pub fn Cost.new(voices: Size, stretches: [Stretch], holds: [Anchor], level: F64) -> Cost {
+  wanted = stretches.filter(stretch => stretch.weight > 0.0)
+  unit = wanted.map(stretch => stretch.weight).max() else 1.0
+  kept = holds.filter(hold => hold.weight > 0.0)
+
+  Cost {
+    voices,
+    stretches: wanted.map(stretch => Stretch { ..stretch, weight: scaled(stretch.weight, unit) }),
+    anchors: kept.map(hold => Anchor { ..hold, weight: scaled(hold.weight, unit) })
+      + List.filled_by(voices, voice => Anchor { voice, cents: level, weight: tie_break }),
+  }
+}
+
+fn scaled(weight: Weight, unit: F64) -> Weight { (weight / unit).clamp(lightest, heaviest) }
+
+pub fn Cost.at<T: Float>(self, offsets: [T]) -> T {
+  var total = T(0.0)
+  for stretch in @stretches {
+    miss = offsets[stretch.upper] - offsets[stretch.lower] - stretch.cents
+    total += miss * miss * stretch.weight
+  }
+
+  for anchor in @anchors {
+    miss = offsets[anchor.voice] - anchor.cents
+    total += miss * miss * anchor.weight
+  }
+
+  total
+}
+
+// Returns how fast the cost grows as each voice goes sharp.
+pub fn Cost.gradient(self, offsets: [F64]) -> List<F64> {
+  dual.gradient(duals => @at(duals), offsets)
+}
+
+// Returns the matrix of second derivatives. The cost is quadratic, so they're the same everywhere.
+pub fn Cost.curvature(self) -> List<List<F64>> {
+  var rows = List.filled(@voices, List.filled(@voices, 0.0))
+  for Stretch { lower, upper, weight, .. } in @stretches {
+    rows[lower][lower] += 2.0 * weight
+    rows[upper][upper] += 2.0 * weight
+    rows[lower][upper] -= 2.0 * weight
+    rows[upper][lower] -= 2.0 * weight
+  }
+
+  for Anchor { voice, weight, .. } in @anchors { rows[voice][voice] += 2.0 * weight }
+
+  rows
+}

@@ -1,0 +1,38 @@
+fn is_near(a: F64, b: F64) -> Bool { (a - b).abs() < 1e-6 }
+
+// A third and a fifth above voice 0, which holds a note at 5 cents.
+fn triad(scale: F64) -> Cost {
+  stretches = [
+    Stretch { lower: 0, upper: 1, cents: -14.0, weight: 0.5 * scale },
+    Stretch { lower: 0, upper: 2, cents: 2.0, weight: scale },
+  ]
+
+  Cost.new(3, stretches, [Anchor { voice: 0, cents: 5.0, weight: 0.25 * scale }], 0.0)
+}
+
+test "the cost adds up each squared miss by its weight, whatever the weights' scale" {
+  cost = triad(each(1.0, 1e-300, F64.max_value()))
+  expect is_near(cost.at([5.0, -9.0, 7.0]), 0.0)
+  expect is_near(cost.at([0.0, 0.0, 0.0]), 0.5 * 196.0 + 4.0 + 0.25 * 25.0)
+}
+
+test "the gradient says which way each voice should move" {
+  gradient = triad(1.0).gradient([0.0, 0.0, 0.0])
+  for voice, slope in [-12.5, 14.0, -4.0] { expect is_near(gradient[voice], slope) }
+}
+
+test "the curvature is how the gradient changes" {
+  cost = triad(1.0)
+  moved = each(0..3)
+  before = cost.gradient([0.0, 0.0, 0.0])
+  after = cost.gradient(List.filled_by(3, voice => if voice == moved { 1.0 } else { 0.0 }))
+  for voice, slope in cost.curvature()[moved] {
+    expect is_near(after[voice] - before[voice], slope)
+  }
+}
+
+test "with no weight on anything, a voice is still drawn to the choir's level" {
+  cost = Cost.new(1, [], [Anchor { voice: 0, cents: 9.0, weight: 0.0 }], -4.0)
+  expect cost.gradient([-4.0]) == [0.0]
+  expect cost.gradient([0.0])[0] > 0.0
+}
