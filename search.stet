@@ -1,0 +1,97 @@
+// Finds a chord's cheapest tuning within the limits.
+//
+// The cost is a convex quadratic, so this is an active-set method. A Newton step goes straight to
+// the best offsets for the voices that are free. A voice that meets the maximum offset on the way
+// is pinned there, and is let go again if the gradient comes to pull it back inside.
+
+import ./cholesky { Cholesky }
+import ./cost { Cost }
+
+// Which limit a voice is pinned at, if any, and the direction of that limit.
+table Pin | outward: F64 {
+  free    | 0.0
+  flat    | -1.0
+  sharp   | 1.0
+}
+
+// Whether the search may change the mean of the offsets.
+type Drift = loose | fixed
+
+// `moves` has a change for each voice. `push` is the slope that it takes to keep a fixed drift.
+type Step { moves: List<F64>, push: F64 }
+
+// The search starts with every voice at `level`, which has to be within both limits.
+pub fn cheapest(cost: Cost, level: F64, max_offset: F64, max_drift: F64) -> List<F64> {
+  offsets = descend(cost, level, max_offset, :loose)
+  total = offsets.sum()
+  if total.abs() <= max_drift * F64(cost.voices) { return offsets }
+
+  // The cost is convex, so if its lowest point is past the bound, the best that's allowed is on it.
+  descend(cost, if total > 0.0 { max_drift } else { -max_drift }, max_offset, :fixed)
+}
+
+fn descend(cost: Cost, start: F64, max_offset: F64, drift: Drift) -> List<F64> {
+  curvature = cost.curvature()
+  var offsets = List.filled(cost.voices, start), pins = List.filled(cost.voices, Pin.free)
+  var settled = Set<List<Pin>>()
+  loop {
+    step = newton_step(cost.gradient(offsets), curvature, pins, drift)
+    if first_to_meet_limit(offsets, step.moves, max_offset) is some((voice, fraction)) {
+      for i, move in step.moves { offsets[i] += fraction * move }
+      pins[voice] = if step.moves[voice] > 0.0 { :sharp } else { :flat }
+      offsets[voice] = pins[voice].outward * max_offset
+      continue
+    }
+
+    for i, move in step.moves { offsets[i] += move }
+
+    // Coming back to the same pins means that only rounding errors are left to chase. There are
+    // only so many ways to pin the voices, so this also makes sure that the search ends.
+    if settled.has(pins) { return offsets }
+    settled.add(pins)
+
+    voice = most_pulled_inward(cost.gradient(offsets), step.push, pins) else return offsets
+    pins[voice] = :free
+  }
+}
+
+// Returns the step to the lowest cost that the free voices can reach, ignoring the maximum offset.
+fn newton_step(gradient: [F64], curvature: [List<F64>], pins: [Pin], drift: Drift) -> Step {
+  free = List.filled_by(pins.size, voice => voice).filter(voice => pins[voice] == :free)
+  var moves = List.filled(pins.size, 0.0)
+
+  // The last free voice can't move without changing the drift. Its move is left at exactly 0, so
+  // that a rounding error never pins it.
+  if drift == :fixed and free is [only] { return Step { moves, push: -gradient[only] } }
+
+  equations = Cholesky(free.size, (i, j) => curvature[free[i]][free[j]])
+  downhill = equations.solve(free.map(voice => -gradient[voice]))
+  give = equations.solve(List.filled(free.size, 1.0))
+  push = if drift == :fixed { downhill.sum() / give.sum() } else { 0.0 }
+  for i, voice in free { moves[voice] = downhill[i] - push * give[i] }
+
+  Step { moves, push }
+}
+
+// If the moves would pass the maximum offset, returns the voice that gets there first, and the
+// fraction of the moves that takes it there.
+fn first_to_meet_limit(offsets: [F64], moves: [F64], max_offset: F64) -> (Size, F64)? {
+  var first: (Size, F64)? = none
+  for voice, move in moves {
+    if move == 0.0 { continue }
+    room = max_offset - if move > 0.0 { offsets[voice] } else { -offsets[voice] }
+
+    // A rounding error may have left the voice just outside, and the search mustn't go backward.
+    fraction = max(room, 0.0) / move.abs()
+    if fraction < (first?.1 else 1.0) { first = (voice, fraction) }
+  }
+
+  first
+}
+
+// Finds the pinned voice that would gain the most by leaving its limit, if any would gain.
+fn most_pulled_inward(gradient: [F64], push: F64, pins: [Pin]) -> Size? {
+  pulls = List.filled_by(pins.size, voice => (gradient[voice] + push) * pins[voice].outward)
+  voice = try pulls.find_max_by(pull => pull)
+  if pulls[voice] > 0.0 { voice } else { none }
+}

@@ -1,0 +1,79 @@
+import random
+import ./cost { Anchor, Stretch }
+
+fn are_near(found: [F64], expected: [F64]) -> Bool {
+  found.size == expected.size and every i, cents in expected { (found[i] - cents).abs() < 1e-3 }
+}
+
+// Voice 1 wants to be 14 cents below voice 0, which wants to stay at `held`.
+fn third(held: F64, hold_weight: F64) -> Cost {
+  stretch = Stretch { lower: 0, upper: 1, cents: -14.0, weight: 1.0 }
+  Cost.new(2, [stretch], [Anchor { voice: 0, cents: held, weight: hold_weight }], 0.0)
+}
+
+test "with room to spare, every wish is met" {
+  expect are_near(cheapest(third(-6.0, 1.0), 0.0, 50.0, 50.0), [-6.0, -20.0])
+  expect are_near(cheapest(third(-6.0, 0.0), 0.0, 50.0, 50.0), [7.0, -7.0])
+}
+
+test "at the maximum offset, the miss is shared by weight" {
+  expect are_near(cheapest(third(-6.0, 3.0), 0.0, 16.0, 50.0), [-5.0, -16.0])
+}
+
+test "at the drift bound, the miss is shared by weight" {
+  expect are_near(cheapest(third(-6.0, 4.0), 0.0, 50.0, 10.0), [-4.5, -15.5])
+  expect are_near(cheapest(third(20.0, 4.0), 0.0, 50.0, 10.0), [18.5, 1.5])
+}
+
+test "limits of zero leave equal temperament" {
+  expect are_near(cheapest(third(-6.0, 1.0), 0.0, 0.0, each(0.0, 5.0)), [0.0, 0.0])
+}
+
+// Few and round values, so that voices often meet their limits at the same moment.
+fn random_cents(edit rng: random.Rng) -> F64 { F64(rng.below(9) - 4) * 5.0 }
+fn random_weight(edit rng: random.Rng) -> F64 { [0.0, 0.01, 1.0, 1.0, 3.0, 100.0][rng.below(6)] }
+
+fn random_cost(edit rng: random.Rng) -> Cost {
+  voices = 1 + rng.below(7)
+  var stretches = List<Stretch>(), holds = List<Anchor>()
+  for upper in 0..voices {
+    for lower in 0..upper {
+      cents = random_cents(edit rng)
+      stretches.push(Stretch { lower, upper, cents, weight: random_weight(edit rng) })
+    }
+
+    if rng.below(2) == 0 {
+      cents = random_cents(edit rng)
+      holds.push(Anchor { voice: upper, cents, weight: random_weight(edit rng) })
+    }
+  }
+
+  Cost.new(voices, stretches, holds, 0.0)
+}
+
+fn fits(offsets: [F64], max_offset: F64, max_drift: F64) -> Bool {
+  offsets.all(cents => cents.abs() <= max_offset + 1e-9)
+    and offsets.sum().abs() <= max_drift * F64(offsets.size) + 1e-9
+}
+
+// Every allowed direction is a mix of raising one voice, lowering one, and doing both at once. So
+// if none of those helps, a convex cost is at its lowest.
+test "the answer fits the limits, and no allowed nudge makes it cheaper" (seed: u32) {
+  var rng = random.new(seed)
+  for _ in 0..20 {
+    cost = random_cost(edit rng)
+    (max_offset, max_drift) = (F64(rng.below(5)) * 5.0, F64(rng.below(5)) * 2.5)
+    best = cheapest(cost, 0.0, max_offset, max_drift)
+    expect fits(best, max_offset, max_drift)
+
+    // The position past the last voice stands for nobody.
+    for raised in 0..=best.size {
+      for lowered in 0..=best.size {
+        var nudged = copy best
+        if raised < best.size { nudged[raised] += 1e-3 }
+        if lowered < best.size { nudged[lowered] -= 1e-3 }
+        if fits(nudged, max_offset, max_drift) { expect cost.at(nudged) >= cost.at(best) - 1e-9 }
+      }
+    }
+  }
+}
