@@ -1,0 +1,105 @@
+const roomy = Limits { max_offset: 200, max_drift: 200 }
+const voices: List<Text> = ["bass", "tenor", "alto", "soprano"]
+
+// Makes a progression in which each note that a voice repeats is held.
+fn tied(rows: [List<Int>]) -> List<Chord> {
+  List.filled_by(rows.size, at => Chord {
+    notes: List.filled_by(rows[at].size, voice => Note {
+      voice: voices[voice],
+      pitch: rows[at][voice],
+      is_held: at > 0 and rows[at - 1].get(voice) == rows[at][voice],
+    }),
+  })
+}
+
+// C, and then A minor, D minor, G and C again and again. Sung purely, each lap sinks by a comma.
+fn comma_pump(laps: Size) -> List<Chord> {
+  var rows: List<List<Int>> = [[48, 55, 64, 72]]
+  for _ in 0..laps {
+    rows.extend([[45, 57, 64, 72], [50, 57, 65, 74], [43, 55, 71, 74], [48, 55, 64, 72]])
+  }
+
+  tied(rows)
+}
+
+fn is_near(found: Cents, expected: Cents) -> Bool { (found - expected).abs() <= 0.02 }
+
+fn above_bass(tuned: Tuning) -> List<Cents> {
+  tuned.offsets.map(offset => offset - tuned.offsets[0])
+}
+
+fn are_near(found: [Cents], expected: [Cents]) -> Bool {
+  found.size == expected.size and every i, cents in expected { is_near(found[i], cents) }
+}
+
+test "a major triad is pure, and centered on the given pitch" {
+  tuned = plan(tied([[60, 64, 67]]), roomy, standard_weight)[0]
+  expect tuned.offsets == [3.91, -9.78, 5.87] and tuned.drift == 0
+}
+
+test "seventh chords are pure, in any inversion" {
+  tunings = plan(
+    tied([[43, 59, 62, 65], [50, 57, 60, 65], [48, 55, 64, 71], [41, 55, 59, 62]]),
+    roomy,
+    standard_weight,
+  )
+
+  expect are_near(above_bass(tunings[0]), [0, -13.69, 1.96, 17.60])
+  expect are_near(above_bass(tunings[1]), [0, 1.96, 17.60, 15.64])
+  expect are_near(above_bass(tunings[2]), [0, 1.96, -13.69, -11.73])
+  expect are_near(above_bass(tunings[3]), [0, -17.60, -31.28, -15.64])
+}
+
+test "with room to sink, held notes stay still and the choir loses a syntonic comma" {
+  tunings = plan(comma_pump(1), roomy, standard_weight)
+  expect tunings[1].offsets[2..] == tunings[0].offsets[2..]
+  expect is_near(tunings[4].drift, -21.51)
+}
+
+test "the choir stops sinking at the bound" {
+  tunings = plan(comma_pump(25), Limits { max_offset: 50, max_drift: 10 }, standard_weight)
+  expect tunings.all(tuned => tuned.drift.abs() <= 10)
+  expect tunings[100].drift == -10
+}
+
+test "the hold weight decides between a held note and a pure interval" {
+  // C and E are a pure third. Held under a G sharp, they leave it no pure place to be.
+  chords = tied([[60, 64], [60, 64, 68]])
+  firm = plan(chords, roomy, standard_weight, hold_weight: each(1e5, F64.max_value()))
+  expect firm[1].offsets[..2] == firm[0].offsets[..]
+
+  loose = plan(chords, roomy, standard_weight, hold_weight: each(0.0, 1e-300))
+  expect are_near(above_bass(loose[1]), [0, 0, 0])
+}
+
+test "a held note is followed by its voice, and not by its place in the list" {
+  first = Chord { notes: [Note { voice: "bass", pitch: 48 }, Note { voice: "alto", pitch: 64 }] }
+  second = Chord {
+    notes: [Note { voice: "alto", pitch: 64, is_held: true }, Note { voice: "tenor", pitch: 57 }],
+  }
+
+  tunings = plan([first, second], roomy, standard_weight)
+  expect tunings[1].offsets[0] == tunings[0].offsets[1]
+}
+
+test "the drift carries over a rest, and over a chord that holds nothing" {
+  chords = comma_pump(1) + tied([[], [53, 57, 60], [62]])
+  tunings = plan(chords, roomy, standard_weight)
+  expect tunings[5].offsets.is_empty()
+  expect tunings[5..].all(tuned => tuned.drift == tunings[4].drift)
+}
+
+test "the callback can look up the progression, to weigh only the intervals above the bass" {
+  tunings = plan(tied([[48, 64, 68]]), roomy, (chords, interval) => {
+    if chords[interval.chord].notes[interval.lower].voice == "bass" { 1.0 } else { 0.0 }
+  })
+
+  expect above_bass(tunings[0]) == [0, -13.69, 13.69]
+}
+
+test "an empty progression has an empty plan" { expect plan([], roomy, standard_weight).is_empty() }
+
+test "a progression that can't be sung is refused" {
+  chord = Chord { notes: [Note { voice: "alto", pitch: 60, is_held: true }] }
+  expect plan([chord], roomy, standard_weight) fails InvalidNote { mistake: :nothing_to_hold, .. }
+}
