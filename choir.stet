@@ -25,16 +25,19 @@ pub type Mistake = score.Mistake
 pub type Limit = bounds.Limit
 pub type Limits = bounds.Limits
 pub type Tuning = tuning.Tuning
+pub type Compromise = tuning.Compromise
 
 // Returns a tuning for each chord.
 //
 // `weigh` is asked once for each pair of notes in each chord how much it matters that they're pure.
 // `hold_weight` says, on the same scale, how much it matters that a held note keeps its pitch.
+// An interval with any weight is reported as given up if it's more than `tolerance` from pure.
 pub fn plan(
   progression: [Chord],
   limits: Limits,
   weigh: readonly fn([Chord], Interval) -> Weight,
   hold_weight: Weight = 16.0,
+  tolerance: Limit = 1,
 ) -> List<Tuning> fails InvalidNote {
   claim succeeds == score.is_singable(progression)
   claim if succeeds {
@@ -55,7 +58,7 @@ pub fn plan(
     }
 
     drift = tunings.last()?.drift else 0
-    tunings.push(tune(chord.notes.size, wishes, holds, drift, limits))
+    tunings.push(tune(chord.notes.size, wishes, holds, drift, limits, tolerance))
   }
 
   tunings

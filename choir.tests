@@ -103,3 +103,32 @@ test "a progression that can't be sung is refused" {
   chord = Chord { notes: [Note { voice: "alto", pitch: 60, is_held: true }] }
   expect plan([chord], roomy, standard_weight) fails InvalidNote { mistake: :nothing_to_hold, .. }
 }
+
+test "a progression that can be sung purely gives nothing up" {
+  expect plan(comma_pump(2), roomy, standard_weight).all(tuned => tuned.given_up.is_empty())
+}
+
+test "an augmented triad gives up all three of its intervals" {
+  expect plan(tied([[60, 64, 68]]), roomy, standard_weight)[0].given_up == [
+    Compromise {
+      interval: Interval { chord: 0, lower: 0, upper: 1, kind: :major_third },
+      error: 13.69,
+    },
+    Compromise {
+      interval: Interval { chord: 0, lower: 0, upper: 2, kind: :minor_sixth },
+      error: -13.69,
+    },
+    Compromise {
+      interval: Interval { chord: 0, lower: 1, upper: 2, kind: :major_third },
+      error: 13.69,
+    },
+  ]
+}
+
+test "an interval is given up only if it has a weight, and is past the tolerance" {
+  fifth = tied([[60, 67]])
+  tempered = Limits { max_offset: 0, max_drift: 0 }
+  expect plan(fifth, tempered, standard_weight, tolerance: 1.95)[0].given_up.size == 1
+  expect plan(fifth, tempered, standard_weight, tolerance: 1.96)[0].given_up.is_empty()
+  expect plan(fifth, tempered, (_, _) => 0.0)[0].given_up.is_empty()
+}

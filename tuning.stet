@@ -2,13 +2,17 @@
 
 import ./cost { Anchor, Cost, Stretch }
 import ./intervals { Cents, Weight }
-import ./limits { Limits, drift_of }
+import ./limits { Limit, Limits, drift_of }
 import ./score { Interval }
 import ./search
 
 // `offsets` has each note's distance from equal temperament, in the order of the chord's notes.
-// `drift` is their mean. Sharp is positive.
-pub data Tuning { offsets: List<Cents>, drift: Cents }
+// `drift` is their mean. Sharp is positive. `given_up` has the intervals that were wanted pure and
+// aren't.
+pub data Tuning { offsets: List<Cents>, drift: Cents, given_up: List<Compromise> }
+
+// `error` is how much wider than pure the interval is sung. It's negative if that's narrower.
+pub data Compromise { interval: Interval, error: Cents }
 
 // An interval that the caller wants pure.
 pub data Wish { interval: Interval, weight: Weight }
@@ -24,15 +28,30 @@ pub spec fn Tuning.is_sound(self, voices: Int, limits: Limits) -> Bool {
 }
 
 // `drift` is where the choir was before this chord, and where it stays if nothing moves it.
-pub fn tune(voices: Size, wishes: [Wish], holds: [Anchor], drift: Cents, limits: Limits) -> Tuning {
+pub fn tune(
+  voices: Size,
+  wishes: [Wish],
+  holds: [Anchor],
+  drift: Cents,
+  limits: Limits,
+  tolerance: Limit,
+) -> Tuning {
   claim if drift.units.abs() <= limits.max_drift.units { result.is_sound(voices, limits) }
 
-  if voices == 0 { return Tuning { offsets: [], drift } }
+  if voices == 0 { return Tuning { offsets: [], drift, given_up: [] } }
 
   cost = Cost(voices, wishes.map(wish => wish.stretch()), holds, F64(drift))
   proposed = search.cheapest(cost, F64(drift), F64(limits.max_offset), F64(limits.max_drift))
   offsets = limits.round(proposed)
-  Tuning { offsets, drift: drift_of(offsets) }
+  Tuning { offsets, drift: drift_of(offsets), given_up: compromises(wishes, offsets, tolerance) }
+}
+
+// This goes by the rounded offsets, so that it describes what the choir is really asked to sing.
+fn compromises(wishes: [Wish], offsets: [Cents], tolerance: Limit) -> List<Compromise> {
+  wishes.filter_map(Wish { interval, weight } => {
+    error = offsets[interval.upper] - offsets[interval.lower] - interval.kind.pure_stretch
+    if weight > 0.0 and error.abs() > tolerance { Compromise { interval, error } } else { none }
+  })
 }
 
 fn Wish.stretch(self) -> Stretch {
