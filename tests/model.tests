@@ -1,0 +1,136 @@
+// Judges plans for random progressions by a model that shares no code with the package.
+
+import choir { Chord, Interval, Limits, Note, Tuning, Weight }
+import random
+
+const ratios = [
+  1.0,
+  16.0 / 15.0,
+  9.0 / 8.0,
+  6.0 / 5.0,
+  5.0 / 4.0,
+  4.0 / 3.0,
+  45.0 / 32.0,
+  3.0 / 2.0,
+  8.0 / 5.0,
+  5.0 / 3.0,
+  9.0 / 5.0,
+  15.0 / 8.0,
+]
+
+// There's a weight for each number of semitones within an octave.
+data Piece { chords: List<Chord>, limits: Limits, weights: List<Weight>, hold_weight: Weight }
+
+// Voices come and go, cross each other and hold about a third of their notes.
+fn random_chord(edit rng: random.Rng, before: [Note]) -> Chord {
+  var notes = List<Note>()
+  for number in 0..6 {
+    voice = "voice {number}"
+    if rng.below(4) == 0 { continue }
+    if rng.below(2) == 0 and before.first_where(note => note.voice == voice) is some(sung) {
+      notes.push(Note { ..sung, is_held: true })
+    } else {
+      notes.push(Note { voice, pitch: rng.below(40) - 20 })
+    }
+  }
+
+  rng.shuffle(edit notes)
+  Chord { notes }
+}
+
+fn random_piece(seed: u32, weights: [Weight]) -> Piece {
+  var rng = random.new(seed), chords: List<Chord> = [Chord { notes: [] }]
+  for at in 0..12 { chords.push(random_chord(edit rng, chords[at].notes)) }
+
+  sizes: [choir.Limit; 6] = [0, 0.01, 3.33, 10, 20, 500]
+  Piece {
+    chords: chords[1..],
+    limits: Limits { max_offset: sizes[rng.below(6)], max_drift: sizes[rng.below(6)] },
+    weights: List.filled_by(12, _ => weights[rng.below(weights.size)]),
+    hold_weight: weights[rng.below(weights.size)],
+  }
+}
+
+fn Piece.plan(self) -> List<Tuning> {
+  choir.plan(@chords, @limits, (_, interval) => @weights[Int(interval.kind)], @hold_weight)
+}
+
+fn Piece.allows(self, offsets: [F64]) -> Bool {
+  offsets.all(cents => cents.abs() <= F64(@limits.max_offset) + 1e-9)
+    and offsets.sum().abs() <= F64(@limits.max_drift) * F64(offsets.size) + 1e-9
+}
+
+// `error` is how many cents wider than pure two notes are.
+data Pair { lower: Size, upper: Size, weight: F64, error: F64 }
+
+fn Piece.pairs(self, at: Size, offsets: [F64]) -> List<Pair> {
+  var pairs = List<Pair>()
+  for lower, low in @chords[at].notes {
+    for upper, high in @chords[at].notes {
+      if (low.pitch, lower) >= (high.pitch, upper) { continue }
+      semitones = (high.pitch - low.pitch) % 12
+      sung = 100.0 * F64(semitones) + offsets[upper] - offsets[lower]
+      error = sung - 1200.0 * ratios[semitones].log2()
+      pairs.push(Pair { lower, upper, weight: @weights[semitones], error })
+    }
+  }
+
+  pairs
+}
+
+// What it would cost to sing one chord with these offsets, after the plan's earlier chords.
+fn Piece.cost(self, tunings: [Tuning], at: Size, offsets: [F64]) -> F64 {
+  var total = @pairs(at, offsets).sum(pair => pair.weight * pair.error * pair.error)
+  for i, note in @chords[at].notes {
+    if not note.is_held { continue }
+    for j, sung in @chords[at - 1].notes {
+      slide = offsets[i] - F64(tunings[at - 1].offsets[j])
+      if sung.voice == note.voice { total += @hold_weight * slide * slide }
+    }
+  }
+
+  total
+}
+
+test "no voice, and no pair of voices, would do better a cent away" (seed: u32) {
+  piece = random_piece(seed, [0.0, 1.0, 2.0, 5.0])
+  tunings = piece.plan()
+  for at, tuned in tunings {
+    offsets = tuned.offsets.map(F64)
+    cost = piece.cost(tunings, at, offsets)
+
+    // The position past the last voice stands for nobody.
+    for raised in 0..=offsets.size {
+      for lowered in 0..=offsets.size {
+        var nudged = copy offsets
+        if raised < offsets.size { nudged[raised] += 1.0 }
+        if lowered < offsets.size { nudged[lowered] -= 1.0 }
+        if piece.allows(nudged) { expect piece.cost(tunings, at, nudged) >= cost - 1e-6 }
+      }
+    }
+  }
+}
+
+test "whatever the weights, a plan keeps its limits and reports what it gave up" (seed: u32) {
+  piece = random_piece(seed, [0.0, 5e-324, 1e-9, 1.0, 1e9, F64.max_value()])
+  tunings = piece.plan()
+  expect tunings.size == piece.chords.size
+
+  for at, tuned in tunings {
+    offsets = tuned.offsets.map(F64)
+    expect offsets.size == piece.chords[at].notes.size and piece.allows(offsets)
+    expect (F64(tuned.drift) * F64(offsets.size) - offsets.sum()).abs()
+      <= 0.0051 * F64(offsets.size)
+
+    var expected = List<(Size, Size, choir.Cents?)>()
+    for Pair { lower, upper, weight, error } in piece.pairs(at, offsets) {
+      if weight > 0.0 and error.abs() > 1.005 {
+        expected.push((lower, upper, choir.Cents.from_float(error, :half_even)))
+      }
+    }
+
+    listed =
+      tuned.given_up.map(lost => (lost.interval.lower, lost.interval.upper, some(lost.error)))
+    expect listed.size == expected.size and expected.all(lost => listed.has(lost))
+  }
+}
