@@ -1,3 +1,5 @@
+import system { FakeLog }
+
 const roomy = Limits { max_offset: 200, max_drift: 200 }
 const voices: List<Text> = ["bass", "tenor", "alto", "soprano"]
 
@@ -131,4 +133,52 @@ test "an interval is given up only if it has a weight, and is past the tolerance
   expect plan(fifth, tempered, standard_weight, tolerance: 1.95)[0].given_up.size == 1
   expect plan(fifth, tempered, standard_weight, tolerance: 1.96)[0].given_up.is_empty()
   expect plan(fifth, tempered, (_, _) => 0.0)[0].given_up.is_empty()
+}
+
+test "a weight that dwarfs the others doesn't stop them from counting" {
+  tunings = plan(comma_pump(1), roomy, (_, interval) => {
+    if interval.kind == :unison { 1e15 } else { interval.kind.standard_weight }
+  })
+
+  expect tunings.all(tuned => tuned.given_up.is_empty())
+  expect is_near(tunings[4].drift, -21.51)
+}
+
+test "with no bound to speak of, chords are still pure many octaves from where they began" {
+  most = Cents.units(Int.max_value())
+  tunings = plan(comma_pump(500), Limits { max_offset: most, max_drift: most }, standard_weight)
+  expect tunings.all(tuned => tuned.given_up.is_empty())
+  expect tunings[2000].drift < -10_000
+}
+
+test "forty voices sing a pure triad" {
+  notes =
+    List.filled_by(40, i => Note { voice: "{i}", pitch: 36 + 12 * (i % 4) + [0, 4, 7][i % 3] })
+  tuned = plan([Chord { notes }], Limits { max_offset: 20, max_drift: 0 }, standard_weight)[0]
+  expect are_near(above_bass(tuned), List.filled_by(40, i => [Cents(0), -13.69, 1.96][i % 3]))
+  expect tuned.offsets.sum() == 0
+}
+
+test "the callback is asked once for each pair, and sees the progression as it was given" {
+  chords = tied([[48, 64, 67], [45, 64]])
+  var log = FakeLog.new()
+  _ = with Log = edit log {
+    plan(chords, roomy, (seen, interval) => {
+      Log.line("{interval.chord} {interval.lower} {interval.upper} {seen == chords}")
+      1.0
+    })
+  }
+
+  expect log.lines == ["0 0 1 true", "0 0 2 true", "0 1 2 true", "1 0 1 true"]
+}
+
+test "any notes, limits and weights get a plan" (
+  rows: List<[Int; 4]>,
+  limits: Limits,
+  weights: [Weight; 12],
+  hold_weight: Weight,
+) {
+  chords = tied(rows.map(row => copy row[..]))
+  tunings = plan(chords, limits, (_, interval) => weights[Int(interval.kind)], hold_weight)
+  expect tunings.size == rows.size
 }
