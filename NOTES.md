@@ -13,3 +13,10 @@
 5. The weighting callback can look at the progression, and can never alter it.
 6. A chord is tuned as well as its weights and the limits allow: no interval is given up, and no held note moved, for nothing.
 7. The plan tells the truth: each drift is that of the offsets, and every wanted interval that's out of tune is listed.
+
+## Other rules
+- The planner doesn't look ahead, so a chord's offsets depend only on its own weights and the chords before it. The choir may sink all the way to the bound before anything is given up.
+- The first chord is centered on the given pitch, unless `max_offset` makes that costly.
+- A note counts as held only if it's marked so. One that's sung again, or passed to another voice, is tuned afresh.
+- In each chord, a weight above 0 counts as at least a millionth of the heaviest interval's, and the hold weight as at most a million times it. So a huge weight means "almost never give this up", and the lighter ones still count, though any that are under that millionth count alike.
+- Rounding to hundredths of a cent can leave a pure interval a hundredth or two out, which a tolerance of 0 reports.
