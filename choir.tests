@@ -182,3 +182,10 @@ test "any notes, limits and weights get a plan" (
   tunings = plan(chords, limits, (_, interval) => weights[Int(interval.kind)], hold_weight)
   expect tunings.size == rows.size
 }
+
+// Each voice's exact offset is halfway between two hundredths here, and so may their mean be.
+test "rounding doesn't make the choir creep while a duet repeats its interval" {
+  duet = tied([[60, 60 + each(0..12)]])[0]
+  tunings = plan(List.filled(500, duet), roomy, (_, _) => 1.0)
+  expect tunings.all(tuned => tuned.drift == 0)
+}

@@ -32,12 +32,17 @@ pub fn Limits.round(self, proposed: [F64]) -> List<Cents> {
   offsets
 }
 
-// Returns the mean of a chord's offsets, to the nearest hundredth of a cent.
-pub fn drift_of(offsets: [Cents]) -> Cents {
+// Returns the mean of a chord's offsets, to the nearest hundredth of a cent. A tie goes toward the
+// drift before it, or rounding alone could move the choir a little further with every chord.
+pub fn drift_of(offsets: [Cents], before: Cents) -> Cents {
   require not offsets.is_empty()
+  claim 2 * (result.units * offsets.size - offsets.sum(offset => offset.units)).abs()
+    <= offsets.size
 
   count = i128(offsets.size)
-  Cents.units(Int((2 * total_units(offsets) + count).floor_div(2 * count)))
+  change = total_units(offsets) - count * before.units
+  distance = (2 * change.abs() + count - 1) / (2 * count)
+  Cents.units(Int(before.units + change.sign() * distance))
 }
 
 fn nearest(cents: F64) -> Cents {
@@ -49,9 +54,8 @@ fn total_units(offsets: [Cents]) -> i128 { offsets.sum(offset => i128(offset.uni
 // Of the voices that have room to move back, finds the one that was rounded furthest in a
 // direction, which is 1 for sharp and -1 for flat.
 fn furthest_past(offsets: [Cents], proposed: [F64], direction: Int, max_offset: Limit) -> Size {
-  List
-      .filled_by(offsets.size, voice => voice)
-      .filter(voice => offsets[voice] * direction > -max_offset)
-      .max_by(voice => (F64(offsets[voice]) - proposed[voice]) * F64(direction))
+  voices = List.filled_by(offsets.size, voice => voice)
+  movable = voices.filter(voice => offsets[voice] * direction > -max_offset)
+  movable.max_by(voice => (F64(offsets[voice]) - proposed[voice]) * F64(direction))
     else panic("a chord that's too sharp has a sharp voice, and likewise for flat")
 }

@@ -22,12 +22,14 @@ test "a voice at its limit isn't pushed past it to mend the drift" {
 test "the largest limits don't overflow" {
   most = Cents.units(Int.max_value())
   expect Limits { max_offset: most, max_drift: most }.round([1.0, 2.0, 3.0]) == [1, 2, 3]
-  expect drift_of([most, most]) == most
+  expect drift_of([most, most], -most) == most
 }
 
 test drift_of {
-  [0, -13.69, 1.96] => -3.91
-  [0.01, 0.01, 0]   => 0.01
-  [-0.01, 0, 0]     => 0
-  [-7.5]            => -7.5
+  [0, -13.69, 1.96], 0 => -3.91
+  [0.01, 0.01, 0], 0   => 0.01
+  [-0.01, 0, 0], 0     => 0
+  [-7.5], 0            => -7.5
+  [5, 5.01], 5         => 5
+  [5, 5.01], 5.01      => 5.01
 }

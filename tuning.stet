@@ -43,7 +43,11 @@ pub fn tune(
   cost = Cost(voices, wishes.map(wish => wish.stretch()), holds, F64(drift))
   proposed = search.cheapest(cost, F64(drift), F64(limits.max_offset), F64(limits.max_drift))
   offsets = limits.round(proposed)
-  Tuning { offsets, drift: drift_of(offsets), given_up: compromises(wishes, offsets, tolerance) }
+  Tuning {
+    offsets,
+    drift: drift_of(offsets, drift),
+    given_up: compromises(wishes, offsets, tolerance),
+  }
 }
 
 // This goes by the rounded offsets, so that it describes what the choir is really asked to sing.
