@@ -189,3 +189,8 @@ test "rounding doesn't make the choir creep while a duet repeats its interval" {
   tunings = plan(List.filled(500, duet), roomy, (_, _) => 1.0)
   expect tunings.all(tuned => tuned.drift == 0)
 }
+
+test interval_class {
+  19 => 7
+  -7 => 5
+}

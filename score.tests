@@ -39,6 +39,8 @@ test "a held note is the same pitch, in the same voice, in the chord just before
 test "a refusal says where the mistake is" {
   refusal = InvalidNote { chord: 3, voice: "alto", mistake: :repeated_voice }
   expect "{refusal}" == "in the chord at index 3, alto has more than one note"
+  expect "{InvalidNote { ..refusal, mistake: :nothing_to_hold }}"
+    == "in the chord at index 3, alto holds a note that it didn't sing in the chord before"
 }
 
 test "intervals are measured upward, however the notes are listed" {
