@@ -1,0 +1,44 @@
+#!/bin/sh
+# Follows README.md as a new user would: adds the package to an empty program, runs the examples
+# there, and builds the demo.
+set -eu
+
+package=$PWD
+work=$(mktemp -d)
+trap 'rm -rf "$work"' EXIT
+
+# Prints the README's nth block of code.
+block() {
+  awk -v wanted="$1" '/^```/ { fences++; next } fences == 2 * wanted - 1' "$package/README.md"
+}
+
+if [ "$(grep -c '^```' README.md)" -ne 6 ]; then
+  echo "README.md should have two examples and one output. Have this script run any new one." >&2
+  exit 1
+fi
+
+stet new "$work/app" tool empty
+cd "$work/app"
+stet add "$package" music/choir
+
+# The first example is a whole program, and the block after it is what it prints.
+block 1 > src/main.stet
+block 2 > "$work/expected"
+stet run > "$work/printed"
+diff "$work/expected" "$work/printed"
+
+# The second uses the first one's chords and limits, so it goes at the end of that main. Both triads
+# can be pure, so its weights have to give the same plan.
+{
+  block 1 | sed '$d'
+  block 3 | sed 's/^/  /'
+  echo '  Console.print("{tunings == choir.plan([c_major, a_minor], limits, choir.standard_weight)}")'
+  echo '}'
+} > src/main.stet
+echo true >> "$work/expected"
+stet run > "$work/printed"
+diff "$work/expected" "$work/printed"
+
+cd "$package"
+stet build demo/main.stet -o "$work/demo"
+"$work/demo" | grep -F 'bass and soprano: fifth, 2.71 narrow'
