@@ -159,6 +159,18 @@ test "forty voices sing a pure triad" {
   expect tuned.offsets.sum() == 0
 }
 
+// The search pins the lowest voice of each cluster 5 cents flat, and later has to let every one go.
+test "however many voices meet the maximum offset too soon, they all come back from it" {
+  cluster = [49, 59, 61, 62, 62]
+  count = 5 * each(1, 2, 8)
+  notes = List.filled_by(count, i => Note { voice: "{i}", pitch: cluster[i % 5] })
+  tunings = plan([Chord { notes }], Limits { max_offset: 5, max_drift: 0 }, (_, interval) => {
+    if interval.lower / 5 == interval.upper / 5 { interval.kind.standard_weight } else { 0.0 }
+  })
+
+  expect tunings[0].offsets == List.filled_by(count, i => [Cents(-3.60), -3.92, -2.48, 5, 5][i % 5])
+}
+
 test "the callback is asked once for each pair, and sees the progression as it was given" {
   chords = tied([[48, 64, 67], [45, 64]])
   var log = FakeLog.new()

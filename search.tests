@@ -58,22 +58,52 @@ fn fits(offsets: [F64], max_offset: F64, max_drift: F64) -> Bool {
 
 // Every allowed direction is a mix of raising one voice, lowering one, and doing both at once. So
 // if none of those helps, a convex cost is at its lowest.
+fn expect_cheapest(cost: Cost, level: F64, max_offset: F64, max_drift: F64) {
+  best = cheapest(cost, level, max_offset, max_drift)
+  expect fits(best, max_offset, max_drift)
+
+  // The position past the last voice stands for nobody.
+  lowest = cost.at(best)
+  for raised in 0..=best.size {
+    for lowered in 0..=best.size {
+      var nudged = copy best
+      if raised < best.size { nudged[raised] += 1e-3 }
+      if lowered < best.size { nudged[lowered] -= 1e-3 }
+      if fits(nudged, max_offset, max_drift) { expect cost.at(nudged) >= lowest - 1e-9 }
+    }
+  }
+}
+
 test "the answer fits the limits, and no allowed nudge makes it cheaper" (seed: u32) {
   var rng = random.new(seed)
   for _ in 0..20 {
     cost = random_cost(edit rng)
     (max_offset, max_drift) = (F64(rng.below(5)) * 5.0, F64(rng.below(5)) * 2.5)
-    best = cheapest(cost, 0.0, max_offset, max_drift)
-    expect fits(best, max_offset, max_drift)
+    expect_cheapest(cost, 0.0, max_offset, max_drift)
+  }
+}
 
-    // The position past the last voice stands for nobody.
-    for raised in 0..=best.size {
-      for lowered in 0..=best.size {
-        var nudged = copy best
-        if raised < best.size { nudged[raised] += 1e-3 }
-        if lowered < best.size { nudged[lowered] -= 1e-3 }
-        if fits(nudged, max_offset, max_drift) { expect cost.at(nudged) >= cost.at(best) - 1e-9 }
-      }
+// Many voices hold notes that are out of reach, some far more firmly than others. At the drift
+// bound they crowd each other, so the search often pins several that it later has to let go.
+fn crowded_cost(edit rng: random.Rng, level: F64) -> Cost {
+  voices = 8 + rng.below(9)
+  var stretches = List<Stretch>(), holds = List<Anchor>()
+  for voice in 0..voices {
+    holds.push(Anchor { voice, cents: random_cents(edit rng), weight: random_weight(edit rng) })
+    if voice > 0 {
+      (lower, cents) = (rng.below(voice), random_cents(edit rng))
+      stretches.push(Stretch { lower, upper: voice, cents, weight: random_weight(edit rng) })
     }
+  }
+
+  Cost.new(voices, stretches, holds, level)
+}
+
+test "a crowded chord is tuned as cheaply as it can be, from any level" (seed: u32) {
+  var rng = random.new(seed)
+  for _ in 0..5 {
+    (max_offset, max_drift) = (F64(4 + rng.below(5)), F64(rng.below(5)))
+    level = max_drift * F64(rng.below(5) - 2) / 2.0
+    expect_cheapest(crowded_cost(edit rng, level), level, max_offset, max_drift)
   }
 }

@@ -92,7 +92,8 @@ fn Piece.cost(self, tunings: [Tuning], at: Size, offsets: [F64]) -> F64 {
   total
 }
 
-test "no voice, and no pair of voices, would do better a cent away" (seed: u32) {
+test "no voice, and no pair of voices, would do better a cent or a tenth away" (seed: u32) {
+  nudge = each(1.0, 0.1)
   piece = random_piece(seed, [0.0, 1.0, 2.0, 5.0])
   tunings = piece.plan()
   for at, tuned in tunings {
@@ -103,8 +104,8 @@ test "no voice, and no pair of voices, would do better a cent away" (seed: u32) 
     for raised in 0..=offsets.size {
       for lowered in 0..=offsets.size {
         var nudged = copy offsets
-        if raised < offsets.size { nudged[raised] += 1.0 }
-        if lowered < offsets.size { nudged[lowered] -= 1.0 }
+        if raised < offsets.size { nudged[raised] += nudge }
+        if lowered < offsets.size { nudged[lowered] -= nudge }
         if piece.allows(nudged) { expect piece.cost(tunings, at, nudged) >= cost - 1e-6 }
       }
     }
