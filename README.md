@@ -54,7 +54,7 @@ It returns a `Tuning` for each chord. Cents are exact decimals with two places.
 | `drift` | The mean of the offsets. A rest keeps the drift of the chord before it. |
 | `given_up` | Each interval that has a weight above 0 and is past the tolerance, and how much too wide it is. |
 
-It fails with an `InvalidNote`, which names the chord and the voice, if a voice has two notes in one chord, or holds a note that it didn't sing in the chord just before.
+It fails with an `InvalidNote`, which names the chord and the voice, if a voice has two notes in one chord, or holds a note that it didn't sing in the chord just before. If there are several mistakes, it names the first.
 
 `interval_class(semitones)` reduces any interval, rising or falling, to a class from 0 to 11.
 
@@ -86,7 +86,7 @@ For every plan that's returned:
 - No chord's drift is past `max_drift`, either as it's reported or as the exact mean of its offsets. Apart from a rest's, the reported drift is that mean to the nearest hundredth of a cent.
 
 These are proved of each chord's tuning for any weights, and of the whole plan with the standard ones. It's also proved that:
-- A progression is refused only for the two mistakes above, and always for those. This too is checked with the standard weights.
+- A progression is refused only for the two mistakes above, and always for those. The refusal names the first of them, with the right chord and voice. This too is checked with the standard weights.
 - `interval_class` always returns a class from 0 to 11, which is a whole number of octaves from its argument.
 
 The compiler refuses a callback that would change the progression.

@@ -40,6 +40,7 @@ pub fn plan(
   tolerance: Limit = 1,
 ) -> List<Tuning> fails InvalidNote {
   claim succeeds == score.is_singable(progression)
+  claim if fails InvalidNote(refusal) { refusal.is_first_in(progression) }
   claim if succeeds {
     result.size == progression.size
       and every at, chord in progression { result[at].is_sound(chord.notes.size, limits) }

@@ -29,23 +29,55 @@ InvalidNote is Shown {
   }
 }
 
+// Whether a note's voice is listed earlier in the same chord.
+spec fn is_repeated(notes: [Note], position: Int) -> Bool {
+  require 0 <= position < notes.size
+
+  any earlier in 0..position { notes[earlier].voice == notes[position].voice }
+}
+
+// Whether a note is marked as held, though its voice didn't sing it in the chord just before.
+spec fn holds_nothing(progression: [Chord], at: Int, note: Note) -> Bool {
+  require 0 <= at < progression.size
+
+  note.is_held
+    and not (at > 0 and any sung in progression[at - 1].notes {
+      sung.voice == note.voice and sung.pitch == note.pitch
+    })
+}
+
+// Whether the first `count` notes of a chord are free of both mistakes.
+spec fn starts_well(progression: [Chord], at: Int, count: Int) -> Bool {
+  require 0 <= at < progression.size, count <= progression[at].notes.size
+
+  notes = progression[at].notes
+  every position in 0..count {
+    not is_repeated(notes, position) and not holds_nothing(progression, at, notes[position])
+  }
+}
+
 // Whether each voice has at most one note in a chord, and only holds a note that it just sang.
 pub spec fn is_singable(progression: [Chord]) -> Bool {
-  every at, chord in progression {
-    every position, note in chord.notes {
-      (every earlier in 0..position { chord.notes[earlier].voice != note.voice })
-        and if note.is_held {
-          at > 0 and any sung in progression[at - 1].notes {
-            sung.voice == note.voice and sung.pitch == note.pitch
-          }
-        }
+  every at, chord in progression { starts_well(progression, at, chord.notes.size) }
+}
+
+// Whether a refusal names the chord and the voice of the first note that can't be sung, and a
+// mistake that this note makes. One that makes both counts as a repeated voice.
+pub spec fn InvalidNote.is_first_in(self, progression: [Chord]) -> Bool {
+  @chord < progression.size
+    and (every at in 0..@chord { starts_well(progression, at, progression[at].notes.size) })
+    and any position, note in progression[@chord].notes {
+      starts_well(progression, @chord, position)
+        and note.voice == @voice
+        and is_repeated(progression[@chord].notes, position) == (@mistake == :repeated_voice)
+        and if @mistake == :nothing_to_hold { holds_nothing(progression, @chord, note) }
     }
-  }
 }
 
 // Fails with the first note that can't be sung as it's written.
 pub fn check_singable(progression: [Chord]) fails InvalidNote {
   claim succeeds == is_singable(progression)
+  claim if fails InvalidNote(refusal) { refusal.is_first_in(progression) }
 
   for at, chord in progression {
     for position, note in chord.notes {

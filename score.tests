@@ -18,6 +18,25 @@ test "a voice can't have two notes in a chord" {
   }
 }
 
+test "a refusal names the first mistake, in whichever chord it is" {
+  at = each(0..3)
+  good = List.filled(at, Chord { notes: [sung("bass", 48), sung("alto", 60)] })
+  twice = [sung("alto", 60), sung("alto", 64)]
+  unsung = [held("tenor", 55)]
+  twice_first = Chord { notes: twice[..] + unsung[..] }
+  unsung_first = Chord { notes: unsung[..] + twice[..] }
+
+  expect check_singable(good + [twice_first, unsung_first]) fails InvalidNote(refusal)
+    and refusal == InvalidNote { chord: at, voice: "alto", mistake: :repeated_voice }
+  expect check_singable(good + [unsung_first, twice_first]) fails InvalidNote(refusal)
+    and refusal == InvalidNote { chord: at, voice: "tenor", mistake: :nothing_to_hold }
+}
+
+test "a note that makes both mistakes is reported as a repeated voice" {
+  chord = Chord { notes: [sung("alto", 60), held("alto", 64)] }
+  expect check_singable([chord]) fails InvalidNote { mistake: :repeated_voice, .. }
+}
+
 test "nothing is held into the first chord" {
   expect check_singable([Chord { notes: [held("alto", 60)] }]) fails InvalidNote {
     chord: 0,
