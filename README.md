@@ -81,12 +81,12 @@ tunings = choir.plan([c_major, a_minor], limits, (chords, interval) => {
 Chords are tuned in order. Each gets the offsets within the limits that have the lowest cost, which adds up each interval's squared error and each held note's squared slide, by their weights. Planning takes about 0.2 seconds for 100,000 chords of four voices, and under 2 seconds for 1,000 chords of forty.
 
 ## What's proved
-For every plan that's returned:
+For every plan that's returned, whatever weights the callback gives:
 - Every voice in every chord has exactly one offset, and none is past `max_offset`.
 - No chord's drift is past `max_drift`, either as it's reported or as the exact mean of its offsets. Apart from a rest's, the reported drift is that mean to the nearest hundredth of a cent.
 
-These are proved of each chord's tuning for any weights, and of the whole plan with the standard ones. It's also proved that:
-- A progression is refused only for the two mistakes above, and always for those. The refusal names the first of them, with the right chord and voice. This too is checked with the standard weights.
+It's also proved that:
+- A progression is refused only for the two mistakes above, and always for those. The refusal names the first of them, with the right chord and voice.
 - `interval_class` always returns a class from 0 to 11, which is a whole number of octaves from its argument.
 
 The compiler refuses a callback that would change the progression.

@@ -1,0 +1,26 @@
+// This file is only here for its proofs. A claim on `plan` is proved just for the callbacks that
+// the package passes it, so this passes one that stands for any that a user might write.
+
+import ./choir { Chord, Interval, InvalidNote, Limit, Limits, Tuning, Weight }
+import ./score { is_singable }
+
+// Nothing provides this port, so a proof has to allow for any weight in answer to any call.
+pub port Weights {
+  weigh(progression: [Chord], interval: Interval) readonly -> Weight
+}
+
+pub fn plan_with_any_callback(
+  progression: [Chord],
+  limits: Limits,
+  hold_weight: Weight,
+  tolerance: Limit,
+) -> List<Tuning> fails InvalidNote {
+  claim succeeds == is_singable(progression)
+  claim if fails InvalidNote(refusal) { refusal.is_first_in(progression) }
+  claim if succeeds {
+    result.size == progression.size
+      and every at, chord in progression { result[at].is_sound(chord.notes.size, limits) }
+  }
+
+  choir.plan(progression, limits, Weights.weigh, hold_weight, tolerance)
+}
