@@ -84,6 +84,7 @@ Chords are tuned in order. Each gets the offsets within the limits that have the
 For every plan that's returned, whatever weights the callback gives:
 - Every voice in every chord has exactly one offset, and none is past `max_offset`.
 - No chord's drift is past `max_drift`, either as it's reported or as the exact mean of its offsets. Apart from a rest's, the reported drift is that mean to the nearest hundredth of a cent.
+- A rest keeps the drift of the chord before it, and one that opens the piece has a drift of 0.
 
 It's also proved that:
 - A progression is refused only for the two mistakes above, and always for those. The refusal names the first of them, with the right chord and voice.

@@ -9,7 +9,7 @@ import ./cost { Anchor }
 import ./intervals
 import ./limits as bounds
 import ./score
-import ./tuning { Wish, tune }
+import ./tuning { Wish, rests_keep_drift, tune }
 
 pub type Cents = intervals.Cents
 pub type IntervalClass = intervals.IntervalClass
@@ -45,6 +45,8 @@ pub fn plan(
     result.size == progression.size
       and every at, chord in progression { result[at].is_sound(chord.notes.size, limits) }
   }
+
+  claim if succeeds { rests_keep_drift(result) }
 
   score.check_singable(progression)
 

@@ -3,6 +3,7 @@
 
 import ./choir { Chord, Interval, InvalidNote, Limit, Limits, Tuning, Weight }
 import ./score { is_singable }
+import ./tuning { rests_keep_drift }
 
 // Nothing provides this port, so a proof has to allow for any weight in answer to any call.
 pub port Weights {
@@ -21,6 +22,8 @@ pub fn plan_with_any_callback(
     result.size == progression.size
       and every at, chord in progression { result[at].is_sound(chord.notes.size, limits) }
   }
+
+  claim if succeeds { rests_keep_drift(result) }
 
   choir.plan(progression, limits, Weights.weigh, hold_weight, tolerance)
 }

@@ -27,6 +27,15 @@ pub spec fn Tuning.is_sound(self, voices: Int, limits: Limits) -> Bool {
     and 2 * rounding.abs() <= voices
 }
 
+// Whether each rest has the drift of the chord before it, or none if it opens the piece.
+pub spec fn rests_keep_drift(tunings: [Tuning]) -> Bool {
+  every at, tuned in tunings {
+    if tuned.offsets.is_empty() {
+      tuned.drift == if at == 0 { 0 } else { tunings[at - 1].drift }
+    }
+  }
+}
+
 // `drift` is where the choir was before this chord, and where it stays if nothing moves it.
 pub fn tune(
   voices: Size,
@@ -37,6 +46,7 @@ pub fn tune(
   tolerance: Limit,
 ) -> Tuning {
   claim if drift.units.abs() <= limits.max_drift.units { result.is_sound(voices, limits) }
+  claim if voices == 0 { result.drift == drift }
 
   if voices == 0 { return Tuning { offsets: [], drift, given_up: [] } }
 
