@@ -97,14 +97,31 @@ pub fn Chord.position_of(self, note: Note) -> Size? {
   @notes.find_where(sung => sung.voice == note.voice and sung.pitch == note.pitch)
 }
 
+// Whether an interval is between two of these notes, the right way up and of the right kind.
+pub spec fn Interval.is_among(self, notes: [Note]) -> Bool {
+  if @lower >= notes.size or @upper >= notes.size { return false }
+
+  semitones = notes[@upper].pitch - notes[@lower].pitch
+  (semitones > 0 or semitones == 0 and @lower < @upper) and semitones % 12 == Int(@kind)
+}
+
 // Lists the interval between each pair of notes in the chord at index `at`.
 pub fn intervals_in(progression: [Chord], at: Size) -> List<Interval> {
   require at < progression.size
+  claim every interval: Interval {
+    result.has(interval) == (interval.chord == at and interval.is_among(progression[at].notes))
+  }
+
+  claim result.all_distinct(interval => interval)
 
   notes = progression[at].notes
   var found = List<Interval>()
   for first in 0..notes.size {
+    invariant lists_pairs_before(found, notes, at, first, first)
+
     for second in first + 1..notes.size {
+      invariant lists_pairs_before(found, notes, at, first, second)
+
       is_rising = notes[first].pitch <= notes[second].pitch
       (lower, upper) = if is_rising { (first, second) } else { (second, first) }
       kind = kind_between(notes[lower].pitch, notes[upper].pitch)
@@ -113,4 +130,19 @@ pub fn intervals_in(progression: [Chord], at: Size) -> List<Interval> {
   }
 
   found
+}
+
+// Whether `found` has just the intervals of the pairs that come before (first, second), once each.
+spec fn lists_pairs_before(
+  found: [Interval],
+  notes: [Note],
+  at: Int,
+  first: Int,
+  second: Int,
+) -> Bool {
+  found.all_distinct(interval => interval) and every interval: Interval {
+    (earlier, later) = (min(interval.lower, interval.upper), max(interval.lower, interval.upper))
+    is_passed = earlier < first or earlier == first and later < second
+    found.has(interval) == (is_passed and interval.chord == at and interval.is_among(notes))
+  }
 }
