@@ -85,6 +85,7 @@ For every plan that's returned, whatever weights the callback gives:
 - Every voice in every chord has exactly one offset, and none is past `max_offset`.
 - No chord's drift is past `max_drift`, either as it's reported or as the exact mean of its offsets. Apart from a rest's, the reported drift is that mean to the nearest hundredth of a cent.
 - A rest keeps the drift of the chord before it, and one that opens the piece has a drift of 0.
+- `given_up` has exactly the intervals that weigh more than 0 and are past the tolerance, once each and with their real errors.
 
 It's also proved that:
 - A progression is refused only for the two mistakes above, and always for those. The refusal names the first of them, with the right chord and voice.
@@ -94,5 +95,5 @@ It's also proved that:
 The compiler refuses a callback that would change the progression.
 
 ## What's only tested
-- That the offsets have the lowest cost, and that `given_up` is right. Both are compared with an independent model, on random progressions.
+- That the offsets have the lowest cost. They're compared with an independent model, on random progressions.
 - That `plan` always finishes, and doesn't panic. Its indexes, and that the search's numbers are finite, are checked at run time.

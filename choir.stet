@@ -47,11 +47,19 @@ pub fn plan(
   }
 
   claim if succeeds { rests_keep_drift(result) }
+  claim if succeeds {
+    every at, tuned in result { tuned.reports_losses(progression, at, weigh, tolerance) }
+  }
 
   score.check_singable(progression)
 
   var tunings = List<Tuning>()
   for at, chord in progression {
+    invariant tunings.size == at
+    invariant every done in 0..at {
+      tunings[done].reports_losses(progression, done, weigh, tolerance)
+    }
+
     wishes = score.intervals_in(progression, at)
       .map(interval => Wish { interval, weight: weigh(progression, interval) })
     holds = if at == 0 {
@@ -61,7 +69,9 @@ pub fn plan(
     }
 
     drift = tunings.last()?.drift else 0
-    tunings.push(tune(chord.notes.size, wishes, holds, drift, limits, tolerance))
+    tuned = tune(chord.notes.size, wishes, holds, drift, limits, tolerance)
+    prove tuned.reports_losses(progression, at, weigh, tolerance)
+    tunings.push(tuned)
   }
 
   tunings

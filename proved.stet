@@ -27,3 +27,31 @@ pub fn plan_with_any_callback(
 
   choir.plan(progression, limits, Weights.weigh, hold_weight, tolerance)
 }
+
+// A claim can't ask a port again what it answered, so here the weights come from a table. `plan`
+// asks about each interval once, so whatever a callback answers, some table has the same answers.
+pub fn plan_with_any_weights(
+  progression: [Chord],
+  limits: Limits,
+  weights: Map<Interval, Weight>,
+  hold_weight: Weight,
+  tolerance: Limit,
+) -> List<Tuning> fails InvalidNote {
+  claim if succeeds {
+    every at, tuned in result {
+      tuned.reports_losses(progression, at, (_, interval) => look_up(weights, interval), tolerance)
+    }
+  }
+
+  choir.plan(
+    progression,
+    limits,
+    (_, interval) => look_up(weights, interval),
+    hold_weight,
+    tolerance,
+  )
+}
+
+fn look_up(weights: Map<Interval, Weight>, interval: Interval) -> Weight {
+  weights.get(interval) else 0.0
+}

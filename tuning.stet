@@ -3,7 +3,7 @@
 import ./cost { Anchor, Cost, Stretch }
 import ./intervals { Cents, Weight }
 import ./limits { Limit, Limits, drift_of }
-import ./score { Interval }
+import ./score { Chord, Interval }
 import ./search
 
 // `offsets` has each note's distance from equal temperament, in the order of the chord's notes.
@@ -27,6 +27,42 @@ pub spec fn Tuning.is_sound(self, voices: Int, limits: Limits) -> Bool {
     and 2 * rounding.abs() <= voices
 }
 
+// How many hundredths of a cent wider than pure an interval is sung, if the chord has its voices.
+spec fn error_of(interval: Interval, offsets: [Cents]) -> Int {
+  if interval.lower >= offsets.size or interval.upper >= offsets.size { return 0 }
+
+  offsets[interval.upper].units - offsets[interval.lower].units - interval.kind.pure_stretch.units
+}
+
+// Whether `given_up` has just the wanted intervals that are past the tolerance, once each and with
+// their real errors.
+spec fn Tuning.lists_losses(self, is_wanted: fn(Interval) -> Bool, tolerance: Limit) -> Bool {
+  (every lost in @given_up { lost.error.units == error_of(lost.interval, @offsets) })
+    and @given_up.all_distinct(lost => lost.interval)
+    and every interval: Interval {
+      is_lost = is_wanted(interval) and error_of(interval, @offsets).abs() > tolerance.units
+      is_lost == any lost in @given_up { lost.interval == interval }
+    }
+}
+
+// The same, for the chord at index `at`, where an interval is wanted if it weighs anything.
+pub spec fn Tuning.reports_losses(
+  self,
+  progression: [Chord],
+  at: Int,
+  weigh: fn([Chord], Interval) -> Weight,
+  tolerance: Limit,
+) -> Bool {
+  opaque
+  0 <= at < progression.size
+    and @lists_losses(
+      interval => interval.chord == at
+        and interval.is_among(progression[at].notes)
+        and weigh(progression, interval) > 0.0,
+      tolerance,
+    )
+}
+
 // Whether each rest has the drift of the chord before it, or none if it opens the piece.
 pub spec fn rests_keep_drift(tunings: [Tuning]) -> Bool {
   every at, tuned in tunings {
@@ -47,6 +83,12 @@ pub fn tune(
 ) -> Tuning {
   claim if drift.units.abs() <= limits.max_drift.units { result.is_sound(voices, limits) }
   claim if voices == 0 { result.drift == drift }
+  claim if wishes.all_distinct(wish => wish.interval) {
+    result.lists_losses(
+      interval => wishes.any(wish => wish.interval == interval and wish.weight > 0.0),
+      tolerance,
+    )
+  }
 
   if voices == 0 { return Tuning { offsets: [], drift, given_up: [] } }
 
