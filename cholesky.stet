@@ -3,9 +3,12 @@
 import math
 
 // The rows of a lower triangular matrix, which gives the original when multiplied by its transpose.
-pub type Cholesky { rows: List<List<F64>> }
+pub type Cholesky { pub readonly rows: List<List<F64>> }
+  claim every i, row in @rows { row.size == i + 1 }
 
 pub fn Cholesky.new(size: Size, entry: fn(Size, Size) -> F64) -> Cholesky {
+  claim result.rows.size == size
+
   var rows = List<List<F64>>()
   for i in 0..size {
     var row = List<F64>()
@@ -23,6 +26,8 @@ pub fn Cholesky.new(size: Size, entry: fn(Size, Size) -> F64) -> Cholesky {
 // Returns the vector that the original matrix takes to `product`.
 pub fn Cholesky.solve(self, product: [F64]) -> List<F64> {
   require product.size == @rows.size
+  claim result.size == product.size
+  claim never panics
 
   var solution = List<F64>()
   for i, row in @rows {

@@ -10,6 +10,8 @@ pub data Stretch { lower: Size, upper: Size, cents: F64, weight: Weight }
 pub data Anchor { voice: Size, cents: F64, weight: Weight }
 
 pub type Cost { pub readonly voices: Size, stretches: List<Stretch>, anchors: List<Anchor> }
+  claim every stretch in @stretches { stretch.lower < @voices and stretch.upper < @voices }
+  claim every anchor in @anchors { anchor.voice < @voices }
 
 // Weights are scaled so that the heaviest interval's is 1. Floats can't balance them against each
 // other, or against the tie-break, beyond this range.
@@ -22,6 +24,11 @@ const tie_break = 1e-10
 
 // `level` is the offset that a voice takes if nothing else decides it.
 pub fn Cost.new(voices: Size, stretches: [Stretch], holds: [Anchor], level: F64) -> Cost {
+  proved require every stretch in stretches { stretch.lower < voices and stretch.upper < voices }
+  proved require every hold in holds { hold.voice < voices }
+  claim result.voices == voices
+  claim never panics
+
   wanted = stretches.filter(stretch => stretch.weight > 0.0)
   unit = wanted.map(stretch => stretch.weight).max() else 1.0
   kept = holds.filter(hold => hold.weight > 0.0)
@@ -53,11 +60,18 @@ pub fn Cost.at<T: Float>(self, offsets: [T]) -> T {
 
 // Returns how fast the cost grows as each voice goes sharp.
 pub fn Cost.gradient(self, offsets: [F64]) -> List<F64> {
+  require offsets.size == @voices
+  claim result.size == @voices
+  claim never panics
+
   dual.gradient(duals => @at(duals), offsets)
 }
 
 // Returns the matrix of second derivatives. The cost is quadratic, so they're the same everywhere.
 pub fn Cost.curvature(self) -> List<List<F64>> {
+  claim result.size == @voices and every row in result { row.size == @voices }
+  claim never panics
+
   var rows = List.filled(@voices, List.filled(@voices, 0.0))
   for Stretch { lower, upper, weight, .. } in @stretches {
     rows[lower][lower] += 2.0 * weight

@@ -23,6 +23,7 @@ type Step { moves: List<F64>, push: F64 }
 // The search starts with every voice at `level`, which has to be within both limits.
 pub fn cheapest(cost: Cost, level: F64, max_offset: F64, max_drift: F64) -> List<F64> {
   claim result.size == cost.voices
+  claim never panics
 
   offsets = descend(cost, level, max_offset, :loose)
   total = offsets.sum()

@@ -36,12 +36,17 @@ spec fn error_of(interval: Interval, offsets: [Cents]) -> Int {
 
 // Whether `given_up` has just the wanted intervals that are past the tolerance, once each and with
 // their real errors.
-spec fn Tuning.lists_losses(self, is_wanted: fn(Interval) -> Bool, tolerance: Limit) -> Bool {
-  (every lost in @given_up { lost.error.units == error_of(lost.interval, @offsets) })
-    and @given_up.all_distinct(lost => lost.interval)
+spec fn lists_losses(
+  given_up: [Compromise],
+  offsets: [Cents],
+  is_wanted: fn(Interval) -> Bool,
+  tolerance: Limit,
+) -> Bool {
+  (every lost in given_up { lost.error.units == error_of(lost.interval, offsets) })
+    and given_up.all_distinct(lost => lost.interval)
     and every interval: Interval {
-      is_lost = is_wanted(interval) and error_of(interval, @offsets).abs() > tolerance.units
-      is_lost == any lost in @given_up { lost.interval == interval }
+      is_lost = is_wanted(interval) and error_of(interval, offsets).abs() > tolerance.units
+      is_lost == any lost in given_up { lost.interval == interval }
     }
 }
 
@@ -55,12 +60,18 @@ pub spec fn Tuning.reports_losses(
 ) -> Bool {
   opaque
   0 <= at < progression.size
-    and @lists_losses(
+    and lists_losses(
+      @given_up,
+      @offsets,
       interval => interval.chord == at
         and interval.is_among(progression[at].notes)
         and weigh(progression, interval) > 0.0,
       tolerance,
     )
+}
+
+spec fn is_wished(wishes: [Wish], interval: Interval) -> Bool {
+  any wish in wishes { wish.interval == interval and wish.weight > 0.0 }
 }
 
 // Whether each rest has the drift of the chord before it, or none if it opens the piece.
@@ -81,11 +92,18 @@ pub fn tune(
   limits: Limits,
   tolerance: Limit,
 ) -> Tuning {
+  proved require every wish in wishes {
+    wish.interval.lower < voices and wish.interval.upper < voices
+  }
+
+  proved require every hold in holds { hold.voice < voices }
   claim if drift.units.abs() <= limits.max_drift.units { result.is_sound(voices, limits) }
   claim if voices == 0 { result.drift == drift }
   claim if wishes.all_distinct(wish => wish.interval) {
-    result.lists_losses(
-      interval => wishes.any(wish => wish.interval == interval and wish.weight > 0.0),
+    lists_losses(
+      result.given_up,
+      result.offsets,
+      interval => is_wished(wishes, interval),
       tolerance,
     )
   }
@@ -104,6 +122,10 @@ pub fn tune(
 
 // This goes by the rounded offsets, so that it describes what the choir is really asked to sing.
 fn compromises(wishes: [Wish], offsets: [Cents], tolerance: Limit) -> List<Compromise> {
+  claim if wishes.all_distinct(wish => wish.interval) {
+    lists_losses(result, offsets, interval => is_wished(wishes, interval), tolerance)
+  }
+
   wishes.filter_map(Wish { interval, weight } => {
     error = offsets[interval.upper] - offsets[interval.lower] - interval.kind.pure_stretch
     if weight > 0.0 and error.abs() > tolerance { Compromise { interval, error } } else { none }
