@@ -18,12 +18,18 @@ pub spec fn Limits.allow(self, offsets: [Cents]) -> Bool {
 pub fn Limits.round(self, proposed: [F64]) -> List<Cents> {
   claim result.size == proposed.size
   claim @allow(result)
+  claim never panics except [nearest]
+  claim terminates
 
   var offsets = proposed.map(cents => nearest(cents).clamp(-@max_offset, @max_offset))
   allowed = i128(@max_drift.units) * offsets.size
 
   // If too many were rounded the same way, round back those that were the closest calls.
   while total_units(offsets).abs() > allowed {
+    invariant offsets.size == proposed.size
+    invariant every offset in offsets { -@max_offset.units <= offset.units <= @max_offset.units }
+    decreases offsets.sum(offset => offset.units).abs()
+
     direction = Int(total_units(offsets).sign())
     voice = furthest_past(offsets, proposed, direction, @max_offset)
     offsets[voice] -= Cents.units(direction)
@@ -38,6 +44,7 @@ pub fn drift_of(offsets: [Cents], before: Cents) -> Cents {
   require not offsets.is_empty()
   claim 2 * (result.units * offsets.size - offsets.sum(offset => offset.units)).abs()
     <= offsets.size
+  claim never panics
 
   count = i128(offsets.size)
   change = total_units(offsets) - count * before.units
@@ -49,11 +56,23 @@ fn nearest(cents: F64) -> Cents {
   Cents.from_float(cents, :half_even) else panic("the search only proposes finite offsets")
 }
 
-fn total_units(offsets: [Cents]) -> i128 { offsets.sum(offset => i128(offset.units)) }
+fn total_units(offsets: [Cents]) -> i128 {
+  claim result == offsets.sum(offset => offset.units)
+  claim result.abs() <= offsets.size << 63
+  claim never panics
+
+  offsets.sum(offset => i128(offset.units))
+}
 
 // Of the voices that have room to move back, finds the one that was rounded furthest in a
 // direction, which is 1 for sharp and -1 for flat.
 fn furthest_past(offsets: [Cents], proposed: [F64], direction: Int, max_offset: Limit) -> Size {
+  proved require offsets.size == proposed.size and direction.abs() == 1
+  proved require every offset in offsets { offset.units.abs() <= max_offset.units }
+  proved require offsets.sum(offset => offset.units) * direction > 0
+  claim result < offsets.size and offsets[result].units * direction > -max_offset.units
+  claim never panics
+
   voices = List.filled_by(offsets.size, voice => voice)
   movable = voices.filter(voice => offsets[voice] * direction > -max_offset)
   movable.max_by(voice => (F64(offsets[voice]) - proposed[voice]) * F64(direction))
