@@ -51,6 +51,8 @@ pub fn plan(
     every at, tuned in result { tuned.reports_losses(progression, at, weigh, tolerance) }
   }
 
+  claim never panics except [bounds.nearest, tuning.error_between]
+
   score.check_singable(progression)
 
   var tunings = List<Tuning>()
@@ -86,6 +88,16 @@ pub fn interval_class(semitones: Int) -> IntervalClass {
 
 // Anchors each held note to the offset that it had in the chord before.
 fn holds_in(chord: Chord, before: Chord, tuned_before: Tuning, weight: Weight) -> List<Anchor> {
+  proved require tuned_before.offsets.size == before.notes.size
+  proved require every note in chord.notes {
+    if note.is_held {
+      any sung in before.notes { sung.voice == note.voice and sung.pitch == note.pitch }
+    }
+  }
+
+  claim every hold in result { hold.voice < chord.notes.size }
+  claim never panics
+
   var holds = List<Anchor>()
   for voice, note in chord.notes {
     if not note.is_held { continue }

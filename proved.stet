@@ -2,6 +2,7 @@
 // the package passes it, so this passes one that stands for any that a user might write.
 
 import ./choir { Chord, Interval, InvalidNote, Limit, Limits, Tuning, Weight }
+import ./limits as bounds
 import ./score { is_singable }
 import ./tuning { rests_keep_drift }
 
@@ -24,6 +25,7 @@ pub fn plan_with_any_callback(
   }
 
   claim if succeeds { rests_keep_drift(result) }
+  claim never panics except [bounds.nearest, tuning.error_between]
 
   choir.plan(progression, limits, Weights.weigh, hold_weight, tolerance)
 }

@@ -1,7 +1,7 @@
 // Tunes one chord, given what's wanted of it.
 
 import ./cost { Anchor, Cost, Stretch }
-import ./intervals { Cents, Weight }
+import ./intervals { Cents, IntervalKind, Weight }
 import ./limits { Limit, Limits, drift_of }
 import ./score { Chord, Interval }
 import ./search
@@ -108,6 +108,8 @@ pub fn tune(
     )
   }
 
+  claim never panics except [limits.nearest, error_between]
+
   if voices == 0 { return Tuning { offsets: [], drift, given_up: [] } }
 
   cost = Cost(voices, wishes.map(wish => wish.stretch()), holds, F64(drift))
@@ -127,9 +129,15 @@ fn compromises(wishes: [Wish], offsets: [Cents], tolerance: Limit) -> List<Compr
   }
 
   wishes.filter_map(Wish { interval, weight } => {
-    error = offsets[interval.upper] - offsets[interval.lower] - interval.kind.pure_stretch
-    if weight > 0.0 and error.abs() > tolerance { Compromise { interval, error } } else { none }
+    error = error_between(offsets[interval.lower], offsets[interval.upper], interval.kind)
+    is_in_tune = -tolerance <= error <= tolerance
+    if weight > 0.0 and not is_in_tune { Compromise { interval, error } } else { none }
   })
+}
+
+// This keeps its overflow guard, which takes two voices some 10^17 cents apart to fail.
+fn error_between(lower: Cents, upper: Cents, kind: IntervalKind) -> Cents {
+  upper - lower - kind.pure_stretch
 }
 
 fn Wish.stretch(self) -> Stretch {
