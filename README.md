@@ -90,12 +90,11 @@ For every plan that's returned, whatever weights the callback gives:
 It's also proved that:
 - A progression is refused only for the two mistakes above, and always for those. The refusal names the first of them, with the right chord and voice.
 - The intervals that are weighed are exactly the pairs of notes in each chord, once each, the right way up and of the right kind.
-- `plan` doesn't panic, unless the callback does or one of the two checks below fails.
+- `plan` always finishes, if the callback does. It doesn't panic, unless the callback does or one of the two checks below fails.
 - `interval_class` always returns a class from 0 to 11, which is a whole number of octaves from its argument.
 
 The compiler refuses a callback that would change the progression.
 
 ## What's only tested
 - That the offsets have the lowest cost. They're compared with an independent model, on random progressions.
-- That `plan` always finishes.
 - That two checks never fail, which are made on every call and would panic. One is that the search's floats are finite and fit in `Cents`, and the other is that each interval's error fits too.

@@ -52,6 +52,7 @@ pub fn plan(
   }
 
   claim never panics except [bounds.nearest, tuning.error_between]
+  claim terminates
 
   score.check_singable(progression)
 

@@ -26,6 +26,7 @@ pub fn plan_with_any_callback(
 
   claim if succeeds { rests_keep_drift(result) }
   claim never panics except [bounds.nearest, tuning.error_between]
+  claim terminates
 
   choir.plan(progression, limits, Weights.weigh, hold_weight, tolerance)
 }

@@ -4,6 +4,8 @@
 // the best offsets for the voices that are free. A voice that meets the maximum offset on the way
 // is pinned there, and is let go again if the gradient comes to pull it back inside.
 
+part proofs/search
+
 import ./cholesky { Cholesky }
 import ./cost { Cost }
 
@@ -24,6 +26,7 @@ type Step { moves: List<F64>, push: F64 }
 pub fn cheapest(cost: Cost, level: F64, max_offset: F64, max_drift: F64) -> List<F64> {
   claim result.size == cost.voices
   claim never panics
+  claim terminates
 
   offsets = descend(cost, level, max_offset, :loose)
   total = offsets.sum()
@@ -34,10 +37,15 @@ pub fn cheapest(cost: Cost, level: F64, max_offset: F64, max_drift: F64) -> List
 }
 
 fn descend(cost: Cost, start: F64, max_offset: F64, drift: Drift) -> List<F64> {
+  claim terminates
+
   curvature = cost.curvature()
   var offsets = List.filled(cost.voices, start), pins = List.filled(cost.voices, Pin.free)
   var settled = Set<List<Pin>>()
   loop {
+    invariant pins.size == cost.voices and offsets.size == cost.voices
+    decreases (unsettled(settled, [], cost.voices), pins.count(pin => pin == :free))
+
     step = newton_step(cost.gradient(offsets), curvature, pins, drift)
     if first_to_meet_limit(offsets, step.moves, max_offset) is some((voice, fraction)) {
       for i, move in step.moves { offsets[i] += fraction * move }
@@ -51,7 +59,9 @@ fn descend(cost: Cost, start: F64, max_offset: F64, drift: Drift) -> List<F64> {
     // Coming back to the same pins means that only rounding errors are left to chase. There are
     // only so many ways to pin the voices, so this also makes sure that the search ends.
     if settled.has(pins) { return offsets }
+    spec before = settled
     settled.add(pins)
+    proof settling_leaves_fewer(before, settled, pins, [], cost.voices)
 
     voice = most_pulled_inward(cost.gradient(offsets), step.push, pins) else return offsets
     pins[voice] = :free
@@ -60,6 +70,9 @@ fn descend(cost: Cost, start: F64, max_offset: F64, drift: Drift) -> List<F64> {
 
 // Returns the step to the lowest cost that the free voices can reach, ignoring the maximum offset.
 fn newton_step(gradient: [F64], curvature: [List<F64>], pins: [Pin], drift: Drift) -> Step {
+  claim result.moves.size == pins.size
+  claim every voice, pin in pins { pin == :free or result.moves[voice] == 0.0 }
+
   free = List.filled_by(pins.size, voice => voice).filter(voice => pins[voice] == :free)
   var moves = List.filled(pins.size, 0.0)
 
@@ -79,6 +92,8 @@ fn newton_step(gradient: [F64], curvature: [List<F64>], pins: [Pin], drift: Drif
 // If the moves would pass the maximum offset, returns the voice that gets there first, and the
 // fraction of the moves that takes it there.
 fn first_to_meet_limit(offsets: [F64], moves: [F64], max_offset: F64) -> (Size, F64)? {
+  claim if result is some((voice, _)) { voice < moves.size and moves[voice] != 0.0 }
+
   var first: (Size, F64)? = none
   for voice, move in moves {
     if move == 0.0 { continue }
