@@ -40,8 +40,9 @@ pub fn plan_with_any_weights(
   hold_weight: Weight,
   tolerance: Limit,
 ) -> List<Tuning> fails InvalidNote {
+  claim succeeds == is_singable(progression)
   claim if succeeds {
-    every at, tuned in result {
+    result.size == progression.size and every at, tuned in result {
       tuned.reports_losses(progression, at, (_, interval) => look_up(weights, interval), tolerance)
     }
   }
