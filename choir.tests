@@ -144,6 +144,53 @@ test "a weight that dwarfs the others doesn't stop them from counting" {
   expect is_near(tunings[4].drift, -21.51)
 }
 
+// An augmented triad can't be pure. With its outer voices held to a pure sixth by a heavy weight,
+// the two thirds share 41.07 cents in inverse proportion to their own.
+test "weights are told apart down to a millionth of the heaviest, and no further" {
+  (lower_third, upper_third, errors) =
+    each((3e-6, 1e-6, [Cents(10.27), 30.80]), (3e-7, 1e-7, [Cents(20.53), 20.53]))
+
+  tuned = plan(tied([[60, 64, 68]]), roomy, (_, interval) => {
+    if interval.kind == :minor_sixth {
+      1.0
+    } else if interval.lower == 0 {
+      lower_third
+    } else {
+      upper_third
+    }
+  })[0]
+
+  expect are_near(tuned.given_up.map(lost => lost.error), errors)
+}
+
+test "a held note that nothing pulls on stays still, however little it weighs" {
+  tunings = plan(
+    tied([[48, 64], [55, 64]]),
+    roomy,
+    (_, interval) => {
+      if interval.chord == 0 { 1.0 } else { 0.0 }
+    },
+    hold_weight: each(5e-324, 1.0, F64.max_value()),
+  )
+
+  expect tunings[1].offsets == [0, tunings[0].offsets[1]]
+}
+
+test "the lightest hold slides only by hundredths, even with forty voices to keep in place" {
+  first = Chord { notes: [Note { voice: "alto", pitch: 64 }, Note { voice: "bass", pitch: 48 }] }
+  second = Chord {
+    notes: [Note { ..first.notes[0], is_held: true }]
+      + List.filled_by(39, i => Note { voice: "{i}", pitch: 55 }),
+  }
+
+  tunings = plan([first, second], roomy, standard_weight, hold_weight: 5e-324)
+  expect (tunings[1].offsets[0] - tunings[0].offsets[0]).abs() <= 0.03
+}
+
+test "a weight is finite, and 0 or more" {
+  expect Weight.of(each(-1e-300, F64.infinity(), 0.0 / 0.0)) is none
+}
+
 test "with no bound to speak of, chords are still pure many octaves from where they began" {
   most = Cents.units(Int.max_value())
   tunings = plan(comma_pump(500), Limits { max_offset: most, max_drift: most }, standard_weight)
@@ -200,6 +247,12 @@ test "rounding doesn't make the choir creep while a duet repeats its interval" {
   duet = tied([[60, 60 + each(0..12)]])[0]
   tunings = plan(List.filled(500, duet), roomy, (_, _) => 1.0)
   expect tunings.all(tuned => tuned.drift == 0)
+}
+
+test "nor does it creep back, once the choir has drifted" {
+  chords = comma_pump(1) + List.filled(50, tied([[60, 60 + each(0..12)]])[0])
+  tunings = plan(chords, roomy, standard_weight)
+  expect tunings[5..].all(tuned => tuned.drift == tunings[4].drift)
 }
 
 test interval_class {

@@ -31,6 +31,13 @@ test "the curvature is how the gradient changes" {
   }
 }
 
+test "a hold counts as at most a million times the heaviest interval" {
+  stretch = Stretch { lower: 0, upper: 1, cents: 0.0, weight: 2.0 }
+  (weight, counted) = each((1e6, 5e5), (2e6, 1e6), (1e9, 1e6))
+  cost = Cost.new(2, [stretch], [Anchor { voice: 0, cents: 1.0, weight }], 0.0)
+  expect is_near(cost.at([0.0, 0.0]), counted)
+}
+
 test "with no weight on anything, a voice is still drawn to the choir's level" {
   cost = Cost.new(1, [], [Anchor { voice: 0, cents: 9.0, weight: 0.0 }], -4.0)
   expect cost.gradient([-4.0]) == [0.0]

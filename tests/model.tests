@@ -135,3 +135,25 @@ test "whatever the weights, a plan keeps its limits and reports what it gave up"
     expect listed.size == expected.size and expected.all(lost => listed.has(lost))
   }
 }
+
+test "a chord's tuning doesn't depend on the chords after it" (seed: u32) {
+  piece = random_piece(seed, [0.0, 1.0, 2.0, 5.0])
+  count = each(1, 2, 7, 12)
+  expect Piece { ..piece, chords: piece.chords[..count] }.plan() == piece.plan()[..count]
+}
+
+test "a piece is tuned alike in any key" (seed: u32, semitones: i32) {
+  piece = random_piece(seed, [0.0, 1.0, 2.0, 5.0])
+  chords = piece.chords.map(chord => Chord {
+    notes: chord.notes.map(note => Note { ..note, pitch: note.pitch + semitones }),
+  })
+
+  expect Piece { ..piece, chords }.plan() == piece.plan()
+}
+
+test "the tolerance doesn't change the offsets" (seed: u32, tolerance: choir.Limit) {
+  Piece { chords, limits, .. } = random_piece(seed, [1.0])
+  usual = choir.plan(chords, limits, choir.standard_weight)
+  other = choir.plan(chords, limits, choir.standard_weight, tolerance: tolerance)
+  expect other.map(tuned => tuned.offsets) == usual.map(tuned => tuned.offsets)
+}
