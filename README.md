@@ -90,6 +90,7 @@ For every plan that's returned, whatever weights the callback gives:
 It's also proved that:
 - A progression is refused only for the two mistakes above, and always for those. The refusal names the first of them, with the right chord and voice.
 - The intervals that are weighed are exactly the pairs of notes in each chord, once each, the right way up and of the right kind.
+- Each note that's marked as held, and no other, is drawn toward the offset that its voice had in the chord before.
 - `plan` always finishes, if the callback does. It doesn't panic, unless the callback does or one of the two checks below fails.
 - `interval_class` always returns a class from 0 to 11, which is a whole number of octaves from its argument.
 

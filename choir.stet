@@ -96,7 +96,17 @@ fn holds_in(chord: Chord, before: Chord, tuned_before: Tuning, weight: Weight) -
     }
   }
 
-  claim every hold in result { hold.voice < chord.notes.size }
+  claim every voice, note in chord.notes {
+    note.is_held == any hold in result { hold.voice == voice }
+  }
+
+  claim every hold in result {
+    hold.voice < chord.notes.size and hold.weight == weight and any position, sung in before.notes {
+      sung.voice == chord.notes[hold.voice].voice
+        and identical(hold.cents, F64(tuned_before.offsets[position]))
+    }
+  }
+
   claim never panics
 
   var holds = List<Anchor>()
