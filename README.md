@@ -78,7 +78,7 @@ tunings = choir.plan([c_major, a_minor], limits, (chords, interval) => {
 })
 ```
 
-Chords are tuned in order. Each gets the offsets within the limits that have the lowest cost, which adds up each interval's squared error and each held note's squared slide, by their weights. Planning takes about 0.2 seconds for 100,000 chords of four voices, and under 2 seconds for 1,000 chords of forty.
+Chords are tuned in order. Each gets the offsets within the limits that have the lowest cost, which adds up each interval's squared error and each held note's squared slide, by their weights. Planning takes about half a second for 100,000 chords of four voices, and under 2 seconds for 1,000 chords of forty.
 
 ## What's proved
 For every plan that's returned, whatever weights the callback gives:
