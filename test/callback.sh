@@ -2,15 +2,19 @@
 # Checks that the compiler lets a callback read the progression, and refuses each way to change it.
 set -eu
 
-mkdir -p tmp
-work=$(mktemp -d tmp/callback_XXXXXX)
+package=$PWD
+work=$(mktemp -d)
 trap 'rm -rf "$work"' EXIT
+
+stet new "$work/app" tool empty
+cd "$work/app"
+stet add "$package" music/choir
 
 # Checks a program whose callback runs one statement. `plan` is given a copy of the song, since
 # the compiler would otherwise refuse an edit to it for another reason, even without `readonly`.
 check() {
-  cat > "$work/main.stet" <<END
-import choir { Chord, Limits, Note }
+  cat > src/main.stet <<END
+import music/choir { Chord, Limits, Note }
 import io
 
 port Editor { transpose() }
@@ -29,7 +33,7 @@ fn main() {
   }
 }
 END
-  stet check "$work/main.stet" > "$work/report" 2>&1
+  stet check > "$work/report" 2>&1
 }
 
 fail() {
