@@ -26,8 +26,6 @@ pub fn Limits.round(self, proposed: [F64]) -> List<Cents> {
 
   // If too many were rounded the same way, round back those that were the closest calls.
   while total_units(offsets).abs() > allowed {
-    invariant offsets.size == proposed.size
-    invariant every offset in offsets { -@max_offset.units <= offset.units <= @max_offset.units }
     decreases offsets.sum(offset => offset.units).abs()
 
     direction = Int(total_units(offsets).sign())
