@@ -81,21 +81,30 @@ tunings = choir.plan([c_major, a_minor], limits, (chords, interval) => {
 Chords are tuned in order. Each gets the offsets within the limits that have the lowest cost, which adds up each interval's squared error and each held note's squared slide, by their weights. Planning takes about half a second for 100,000 chords of four voices, and under 2 seconds for 1,000 chords of forty.
 
 ## What's proved
-For every plan that's returned, whatever weights the callback gives:
+Whatever weights the callback gives:
+- A progression is refused only for the two mistakes above, and always for those. The refusal names the first of them, with the right chord and voice.
 - Every voice in every chord has exactly one offset, and none is past `max_offset`.
 - No chord's drift is past `max_drift`, either as it's reported or as the exact mean of its offsets. Apart from a rest's, the reported drift is that mean to the nearest hundredth of a cent.
 - A rest keeps the drift of the chord before it, and one that opens the piece has a drift of 0.
-- `given_up` has exactly the intervals that weigh more than 0 and are past the tolerance, once each and with their real errors.
+- `given_up` has exactly the intervals that weigh more than 0 and are past the tolerance, once each and with their real errors. An error is measured from the package's table of pure intervals, in hundredths of a cent.
+- `plan` finishes, if the callback does and memory doesn't run out.
+- `plan` doesn't panic, unless the callback does or one of the two checks below fails.
 
-It's also proved that:
-- A progression is refused only for the two mistakes above, and always for those. The refusal names the first of them, with the right chord and voice.
-- The intervals that are weighed are exactly the pairs of notes in each chord, once each, the right way up and of the right kind.
-- Each note that's marked as held, and no other, is drawn toward the offset that its voice had in the chord before.
-- `plan` always finishes, if the callback does. It doesn't panic, unless the callback does or one of the two checks below fails.
-- `interval_class` always returns a class from 0 to 11, which is a whole number of octaves from its argument.
+The prover checks `plan` only for the callbacks that it's shown, so proved.stet shows it one that may answer anything. For `given_up`, it shows it any table of weights instead. That covers every callback as long as each interval is asked about once, which is only tested.
 
-The compiler refuses a callback that would change the progression.
+It's also proved that `interval_class` always returns a class from 0 to 11, which is a whole number of octaves from its argument.
+
+The compiler refuses a callback that would change the progression, and test/callback.sh checks that it still does.
+
+## What's checked at run time
+Every call checks that the search's floats are finite and fit in `Cents`, and that each interval's error fits too. It would panic if they didn't. That they always do is only tested, with extreme weights and limits.
+
+A weight that's negative or isn't finite panics where your code makes it, as does a negative limit or tolerance.
 
 ## What's only tested
-- That the offsets have the lowest cost. They're compared with an independent model, on random progressions.
-- That two checks never fail, which are made on every call and would panic. One is that the search's floats are finite and fit in `Cents`, and the other is that each interval's error fits too.
+- That the offsets have the lowest cost, so that no interval is given up and no held note moved for nothing. The proofs above would allow a plan in equal temperament that owned up to every loss. The right pairs of notes and the right held notes are proved to be found, but what the search makes of them is compared with an independent model, on random progressions.
+- That the table of pure intervals and the standard weights are those above. A test reads them from this page.
+- That the examples on this page run, and print what it says.
+- That a chord's tuning doesn't depend on later chords, the key or the tolerance, and that rounding doesn't make the choir creep.
+
+The times above are measured by test/large.stet, when it's built with `stet build`. No proof or test limits them.

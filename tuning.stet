@@ -74,7 +74,7 @@ spec fn is_wished(wishes: [Wish], interval: Interval) -> Bool {
   any wish in wishes { wish.interval == interval and wish.weight > 0.0 }
 }
 
-// Whether each rest has the drift of the chord before it, or none if it opens the piece.
+// Whether each rest has the drift of the chord before it, or 0 if it opens the piece.
 pub spec fn rests_keep_drift(tunings: [Tuning]) -> Bool {
   every at, tuned in tunings {
     if tuned.offsets.is_empty() {
