@@ -198,6 +198,21 @@ test "with no bound to speak of, chords are still pure many octaves from where t
   expect tunings[2000].drift < -10_000
 }
 
+// The tenor joins the bass and the alto by turns. The voice that's left out is a second away, which
+// has no weight, so it offsets the drift of the other two. It then holds that note, and they swap.
+test "with no maximum offset to speak of, offsets that double with each chord still get a plan" {
+  chords = tied([[60, 64, 67]]) + List.filled_by(70, at => Chord {
+    notes: [
+      Note { voice: "bass", pitch: 62, is_held: at % 2 == 1 },
+      Note { voice: "tenor", pitch: if at % 2 == 1 { 62 } else { 64 }, is_held: at == 0 },
+      Note { voice: "alto", pitch: 64, is_held: at % 2 == 0 and at > 0 },
+    ],
+  })
+
+  limits = Limits { max_offset: Cents.units(Int.max_value()), max_drift: 0 }
+  expect plan(chords, limits, standard_weight).all(tuned => tuned.offsets.sum() == 0)
+}
+
 test "forty voices sing a pure triad" {
   notes =
     List.filled_by(40, i => Note { voice: "{i}", pitch: 36 + 12 * (i % 4) + [0, 4, 7][i % 3] })
