@@ -51,7 +51,7 @@ pub fn plan(
     every at, tuned in result { tuned.reports_losses(progression, at, weigh, tolerance) }
   }
 
-  claim never panics except [bounds.nearest, tuning.error_between]
+  claim never panics except [bounds.nearest]
   claim terminates
 
   score.check_singable(progression)

@@ -25,7 +25,7 @@ pub fn plan_with_any_callback(
   }
 
   claim if succeeds { rests_keep_drift(result) }
-  claim never panics except [bounds.nearest, tuning.error_between]
+  claim never panics except [bounds.nearest]
   claim terminates
 
   choir.plan(progression, limits, Weights.weigh, hold_weight, tolerance)

@@ -108,7 +108,7 @@ pub fn tune(
     )
   }
 
-  claim never panics except [limits.nearest, error_between]
+  claim never panics except [limits.nearest]
 
   if voices == 0 { return Tuning { offsets: [], drift, given_up: [] } }
 
