@@ -41,7 +41,7 @@ demo/main.stet is a longer example, in which the choir meets its bound. Build it
 | Argument | What it is |
 |-|-|
 | `progression` | The chords. A note has a voice's name, a pitch in semitones such as a MIDI number, and whether it's held. Leave out a voice that's silent. A chord with no notes is a rest. |
-| `limits` | How far one voice (`max_offset`) and the choir as a whole (`max_drift`) may be from equal temperament, sharp or flat. |
+| `limits` | How far one voice (`max_offset`) and the choir as a whole (`max_drift`) may be from equal temperament, sharp or flat. A `max_offset` above a billion cents counts as a billion. |
 | `weigh` | How much it matters that two notes are pure. It's called once for each pair in each chord. A weight is finite, and 0 or more. |
 | `hold_weight` | How much it matters that a held note keeps its pitch, on the same scale. |
 | `tolerance` | How many cents from pure an interval may be before it's reported as given up. It doesn't change the offsets. |
@@ -88,7 +88,7 @@ Whatever weights the callback gives:
 - A rest keeps the drift of the chord before it, and one that opens the piece has a drift of 0.
 - `given_up` has exactly the intervals that weigh more than 0 and are past the tolerance, once each and with their real errors. An error is measured from the package's table of pure intervals, in hundredths of a cent.
 - `plan` finishes, if the callback does and memory doesn't run out.
-- `plan` doesn't panic, unless the callback does or one of the two checks below fails.
+- `plan` doesn't panic, unless the callback does or the check below fails.
 
 The prover checks `plan` only for the callbacks that it's shown, so proved.stet shows it one that may answer anything. For `given_up`, it shows it any table of weights instead. That covers every callback as long as each interval is asked about once, which is only tested.
 
@@ -97,7 +97,7 @@ It's also proved that `interval_class` always returns a class from 0 to 11, whic
 The compiler refuses a callback that would change the progression, and test/callback.sh checks that it still does.
 
 ## What's checked at run time
-Every call checks that the search's floats are finite and fit in `Cents`, and that each interval's error fits too. It would panic if they didn't. That they always do is only tested, with extreme weights and limits.
+Every call checks that the search's floats are finite and fit in `Cents`, and would panic if they didn't. That they always do is only tested, with extreme weights and limits, and with pieces that push the voices apart.
 
 A weight that's negative or isn't finite panics where your code makes it, as does a negative limit or tolerance.
 

@@ -7,6 +7,10 @@ pub type Limit = Cents where it >= 0
 // How far from equal temperament, sharp or flat, one voice may be and the choir as a whole may be.
 pub data Limits { max_offset: Limit, max_drift: Limit }
 
+// No voice is sent further than this, even if the caller allows it. Some progressions double their
+// offsets with each chord, and would soon outgrow both the search's floats and `Cents`.
+pub const furthest_offset: Limit = 1_000_000_000
+
 // Whether each offset is within its limit, and so is their exact mean.
 pub spec fn Limits.allow(self, offsets: [Cents]) -> Bool {
   (every offset in offsets { -@max_offset.units <= offset.units <= @max_offset.units })

@@ -1,8 +1,8 @@
 // Tunes one chord, given what's wanted of it.
 
 import ./cost { Anchor, Cost, Stretch }
-import ./intervals { Cents, IntervalKind, Weight }
-import ./limits { Limit, Limits, drift_of }
+import ./intervals { Cents, Weight }
+import ./limits { Limit, Limits, drift_of, furthest_offset }
 import ./score { Chord, Interval }
 import ./search
 
@@ -112,9 +112,10 @@ pub fn tune(
 
   if voices == 0 { return Tuning { offsets: [], drift, given_up: [] } }
 
+  reach = Limits { ..limits, max_offset: min(limits.max_offset, furthest_offset) }
   cost = Cost(voices, wishes.map(wish => wish.stretch()), holds, F64(drift))
-  proposed = search.cheapest(cost, F64(drift), F64(limits.max_offset), F64(limits.max_drift))
-  offsets = limits.round(proposed)
+  proposed = search.cheapest(cost, F64(drift), F64(reach.max_offset), F64(reach.max_drift))
+  offsets = reach.round(proposed)
   Tuning {
     offsets,
     drift: drift_of(offsets, drift),
@@ -129,15 +130,10 @@ fn compromises(wishes: [Wish], offsets: [Cents], tolerance: Limit) -> List<Compr
   }
 
   wishes.filter_map(Wish { interval, weight } => {
-    error = error_between(offsets[interval.lower], offsets[interval.upper], interval.kind)
+    error = offsets[interval.upper] - offsets[interval.lower] - interval.kind.pure_stretch
     is_in_tune = -tolerance <= error <= tolerance
     if weight > 0.0 and not is_in_tune { Compromise { interval, error } } else { none }
   })
-}
-
-// This keeps its overflow guard, which takes two voices some 10^17 cents apart to fail.
-fn error_between(lower: Cents, upper: Cents, kind: IntervalKind) -> Cents {
-  upper - lower - kind.pure_stretch
 }
 
 fn Wish.stretch(self) -> Stretch {
