@@ -176,6 +176,29 @@ test "a held note that nothing pulls on stays still, however little it weighs" {
   expect tunings[1].offsets == [0, tunings[0].offsets[1]]
 }
 
+test "the lightest hold stays still, even with forty voices to keep in place" {
+  first = Chord { notes: [Note { voice: "alto", pitch: 64 }, Note { voice: "bass", pitch: 48 }] }
+  second = Chord {
+    notes: [Note { ..first.notes[0], is_held: true }]
+      + List.filled_by(39, i => Note { voice: "{i}", pitch: 55 }),
+  }
+
+  tunings = plan([first, second], roomy, standard_weight, hold_weight: 5e-324)
+  expect tunings[1].offsets[0] == tunings[0].offsets[0]
+}
+
+test "nor does it creep, however often those voices come and go" {
+  pedal = Note { voice: "alto", pitch: 64 }
+  solo = Chord { notes: [Note { ..pedal, is_held: true }] }
+  tutti = Chord { notes: solo.notes + List.filled_by(39, i => Note { voice: "{i}", pitch: 48 }) }
+  chords =
+    [Chord { notes: [pedal] }] + List.filled_by(40, at => if at % 2 == 0 { tutti } else { solo })
+
+  tunings = plan(chords, roomy, standard_weight, hold_weight: 5e-324)
+  expect tunings.last()?.offsets == [0]
+  expect tunings.all(tuned => tuned.offsets[0] == 0)
+}
+
 test "the lightest hold slides only by hundredths, even with forty voices to keep in place" {
   first = Chord { notes: [Note { voice: "alto", pitch: 64 }, Note { voice: "bass", pitch: 48 }] }
   second = Chord {
