@@ -1,6 +1,6 @@
 // Plans pieces that are made to strain the search's floats, with huge limits or uneven weights.
 
-import choir { Cents, Chord, Limits, Note }
+import choir { Cents, Chord, Limits, Note, Weight }
 import random
 
 // The voices take turns to stand apart, and each then holds that note into the next chord.
@@ -39,4 +39,36 @@ test "however far the voices are pushed apart, a plan keeps its limits" (seed: u
     expect tuned.offsets.all(offset => offset.abs() <= max_offset)
     expect tuned.offsets.sum(offset => i128(offset.units)).abs() <= max_drift.units * voices
   }
+}
+
+fn uneven_weight(edit rng: random.Rng) -> Weight { [5e-324, 1e-6, 1e-4, 1.0, 1e9][rng.below(5)] }
+
+// Each voice is weighed against just one before it, and only the first holds its note, so no two
+// wishes conflict. The last voice has no weight at all, and can take up any drift.
+test "wishes that can all be met are met exactly, however uneven their weights" (seed: u32) {
+  var rng = random.new(seed)
+  voices = Size(3 + rng.below(38))
+  reach = [1, 3, voices][rng.below(3)]
+  partners = List.filled_by(voices, voice => max(voice - 1 - rng.below(reach), 0))
+  weights = List.filled_by(voices, _ => uneven_weight(edit rng))
+
+  // The pitches rise, so an interval's upper voice is the later one.
+  notes = List.filled_by(voices, voice => {
+    Note { voice: "{voice}", pitch: 12 * voice + rng.below(12), is_held: voice == 0 }
+  })
+
+  opening = Chord { notes: [Note { ..notes[0], is_held: false }] }
+  limits = Limits { max_offset: 100_000, max_drift: each(0, 100_000) }
+  tuned = choir.plan(
+    [opening, Chord { notes }],
+    limits,
+    (_, interval) => {
+      is_weighed = interval.upper < voices - 1 and interval.lower == partners[interval.upper]
+      if is_weighed { weights[interval.upper] } else { 0.0 }
+    },
+    hold_weight: uneven_weight(edit rng),
+    tolerance: 0,
+  )[1]
+
+  expect tuned.offsets[0] == 0 and tuned.given_up.is_empty()
 }
