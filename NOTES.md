@@ -19,5 +19,5 @@
 - The first chord is centered on the given pitch, unless `max_offset` makes that costly.
 - A note counts as held only if it's marked so. One that's sung again, or passed to another voice, is tuned afresh.
 - In each chord, a weight above 0 counts as at least a millionth of the heaviest interval's, and the hold weight as at most a million times it. So a huge weight means "almost never give this up", and the lighter ones still count, though any that are under that millionth count alike.
-- A faint pull keeps the choir where it was when nothing else decides. Against a weight that's down at that millionth, it can move a held note by a few hundredths of a cent in a chord of forty voices.
+- Where the weights leave a choice, each voice stays as near as it can to the drift of the chord before.
 - Rounding to hundredths of a cent can leave a pure interval a hundredth or two out, which a tolerance of 0 reports.

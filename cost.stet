@@ -9,7 +9,14 @@ pub data Stretch { lower: Size, upper: Size, cents: F64, weight: Weight }
 // Asks that a voice's offset be `cents`.
 pub data Anchor { voice: Size, cents: F64, weight: Weight }
 
-pub type Cost { pub readonly voices: Size, stretches: List<Stretch>, anchors: List<Anchor> }
+// `homes` has the offset that each voice takes if nothing else decides it.
+pub type Cost {
+  pub readonly voices: Size,
+  stretches: List<Stretch>,
+  anchors: List<Anchor>,
+  homes: List<F64>,
+}
+  claim @homes.size == @voices
   claim every stretch in @stretches { stretch.lower < @voices and stretch.upper < @voices }
   claim every anchor in @anchors { anchor.voice < @voices }
 
@@ -18,11 +25,14 @@ pub type Cost { pub readonly voices: Size, stretches: List<Stretch>, anchors: Li
 const lightest = 1e-6
 const heaviest = 1e6
 
-// Every voice is drawn to the choir's level by this weight. It's too faint to be heard, but it
-// settles what nothing else does, so that there's just one cheapest tuning.
+// Every voice is drawn to its home by this weight. It settles what nothing else does, so that
+// there's just one cheapest tuning.
 const tie_break = 1e-10
 
-// `level` is the offset that a voice takes if nothing else decides it.
+// The tie-break's pull on a weight of at least this is lost in rounding.
+const firm = 1e-2
+
+// Every voice's home is at `level`.
 pub fn Cost.new(voices: Size, stretches: [Stretch], holds: [Anchor], level: F64) -> Cost {
   proved require every stretch in stretches { stretch.lower < voices and stretch.upper < voices }
   proved require every hold in holds { hold.voice < voices }
@@ -36,9 +46,21 @@ pub fn Cost.new(voices: Size, stretches: [Stretch], holds: [Anchor], level: F64)
   Cost {
     voices,
     stretches: wanted.map(stretch => Stretch { ..stretch, weight: scaled(stretch.weight, unit) }),
-    anchors: kept.map(hold => Anchor { ..hold, weight: scaled(hold.weight, unit) })
-      + List.filled_by(voices, voice => Anchor { voice, cents: level, weight: tie_break }),
+    anchors: kept.map(hold => Anchor { ..hold, weight: scaled(hold.weight, unit) }),
+    homes: List.filled(voices, level),
   }
+}
+
+// Whether some weight is so light that the tie-break could pull a voice away from what it asks.
+pub fn Cost.yields_to_tie_break(self) -> Bool {
+  @stretches.any(stretch => stretch.weight < firm) or @anchors.any(anchor => anchor.weight < firm)
+}
+
+pub fn Cost.with_homes(self, homes: [F64]) -> Cost {
+  proved require homes.size == @voices
+  claim result.voices == @voices
+
+  Cost { ..self, homes }
 }
 
 fn scaled(weight: Weight, unit: F64) -> Weight { (weight / unit).clamp(lightest, heaviest) }
@@ -53,6 +75,11 @@ pub fn Cost.at<T: Float>(self, offsets: [T]) -> T {
   for anchor in @anchors {
     miss = offsets[anchor.voice] - anchor.cents
     total += miss * miss * anchor.weight
+  }
+
+  for voice, home in @homes {
+    miss = offsets[voice] - home
+    total += miss * miss * tie_break
   }
 
   total
@@ -81,6 +108,7 @@ pub fn Cost.curvature(self) -> List<List<F64>> {
   }
 
   for Anchor { voice, weight, .. } in @anchors { rows[voice][voice] += 2.0 * weight }
+  for voice in 0..@voices { rows[voice][voice] += 2.0 * tie_break }
 
   rows
 }

@@ -22,11 +22,44 @@ type Drift = loose | fixed
 // `moves` has a change for each voice. `push` is the slope that it takes to keep a fixed drift.
 type Step { moves: List<F64>, push: F64 }
 
+// Each repeat of a search leaves a fraction of the tie-break's pull. Two are usually enough, but a
+// chain of forty light weights can take dozens.
+const max_repeats = 100
+const negligible_cents = 1e-3
+
 // The search starts with every voice at `level`, which has to be within both limits.
 pub fn cheapest(cost: Cost, level: F64, max_offset: F64, max_drift: F64) -> List<F64> {
   claim result.size == cost.voices
   claim never panics
   claim terminates
+
+  var offsets = lowest_point(cost, level, max_offset, max_drift)
+  if not cost.yields_to_tie_break() { return offsets }
+
+  // The tie-break has made its choice. Once each voice's home is where it already is, it has
+  // nothing left to pull against the weights.
+  var last_move = F64.infinity()
+  for _ in 0..max_repeats {
+    homes = offsets
+    offsets = lowest_point(cost.with_homes(homes), level, max_offset, max_drift)
+
+    // Each move is shorter than the last, until only rounding errors are left.
+    move = distance(homes, offsets)
+    if move < negligible_cents or move >= last_move { break }
+    last_move = move
+  }
+
+  offsets
+}
+
+fn distance(from: [F64], to: [F64]) -> F64 {
+  proved require from.size == to.size
+
+  List.filled_by(from.size, voice => (to[voice] - from[voice]).powi(2)).sum().sqrt()
+}
+
+fn lowest_point(cost: Cost, level: F64, max_offset: F64, max_drift: F64) -> List<F64> {
+  claim result.size == cost.voices
 
   offsets = descend(cost, level, max_offset, :loose)
   total = offsets.sum()
