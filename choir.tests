@@ -144,6 +144,18 @@ test "a weight that dwarfs the others doesn't stop them from counting" {
   expect is_near(tunings[4].drift, -21.51)
 }
 
+// Under the G sharp, the held third has to widen or leave the new intervals out of tune.
+test "a huge weight on octaves doesn't change how the other weights are balanced" {
+  chords = tied([[60, 64], [60, 64, 68, 80]])
+  huge = each(1e9, F64.max_value())
+  tunings = plan(chords, roomy, (_, interval) => {
+    if interval.kind == :unison { huge } else { interval.kind.standard_weight }
+  })
+
+  // The octave is pure at the standard weights too, since both G sharps are pulled alike.
+  expect are_near(tunings[1].offsets, plan(chords, roomy, standard_weight)[1].offsets)
+}
+
 // An augmented triad can't be pure. With its outer voices held to a pure sixth by a heavy weight,
 // the two thirds share 41.07 cents in inverse proportion to their own.
 test "weights are told apart down to a millionth of the heaviest, and no further" {
