@@ -112,6 +112,56 @@ test "no voice, and no pair of voices, would do better a cent or a tenth away" (
   }
 }
 
+// Returns the groups of voices that a chord's weighted intervals join together.
+fn Piece.groups(self, at: Size) -> List<List<Int>> {
+  voices = List.filled_by(@chords[at].notes.size, voice => voice)
+  var labels = copy voices
+  for Pair { lower, upper, weight, .. } in @pairs(at, voices.map(_ => 0.0)) {
+    (kept, merged) = (labels[lower], labels[upper])
+    if weight > 0.0 {
+      labels = labels.map(label => if label == merged { kept } else { label })
+    }
+  }
+
+  voices
+    .map(label => voices.filter(voice => labels[voice] == label))
+    .filter(group => group.size > 0)
+}
+
+// Moving a whole group leaves its huge weights as they were, so only the others judge that move.
+test "voices that huge weights join are placed as well as the other weights allow" (seed: u32) {
+  huge = each(1e6, 1e9, 1e300)
+  piece = random_piece(seed, [0.0, 1.0, 2.0, 5.0])
+  var rng = random.new(~seed)
+  is_huge = List.filled_by(12, _ => rng.below(6) == 0)
+  heavy = Piece { ..piece, weights: is_huge.map(is_chosen => if is_chosen { huge } else { 0.0 }) }
+  light = Piece {
+    ..piece,
+    weights: List.filled_by(12, kind => if is_huge[kind] { 0.0 } else { piece.weights[kind] }),
+  }
+
+  tunings = Piece {
+    ..piece,
+    weights: List.filled_by(12, kind => heavy.weights[kind] + light.weights[kind]),
+  }.plan()
+
+  for at, tuned in tunings {
+    offsets = tuned.offsets.map(F64)
+    cost = light.cost(tunings, at, offsets)
+
+    // The empty group stands for nobody.
+    groups = heavy.groups(at) + [List<Int>()]
+    for raised in groups {
+      for lowered in groups {
+        var nudged = copy offsets
+        for voice in raised { nudged[voice] += 1.0 / F64(raised.size) }
+        for voice in lowered { nudged[voice] -= 1.0 / F64(lowered.size) }
+        if piece.allows(nudged) { expect light.cost(tunings, at, nudged) >= cost - 1e-6 }
+      }
+    }
+  }
+}
+
 test "whatever the weights, a plan keeps its limits and reports what it gave up" (seed: u32) {
   piece = random_piece(seed, [0.0, 5e-324, 1e-9, 1.0, 1e9, F64.max_value()])
   tunings = piece.plan()
