@@ -18,6 +18,5 @@
 - The planner doesn't look ahead, so a chord's offsets depend only on its own weights and the chords before it. The choir may sink all the way to the bound before anything is given up.
 - The first chord is centered on the given pitch, unless `max_offset` makes that costly.
 - A note counts as held only if it's marked so. One that's sung again, or passed to another voice, is tuned afresh.
-- In each chord, a weight above 0 counts as at least a millionth of the heaviest interval's, and the hold weight as at most a million times it. So a huge weight means "almost never give this up", and the lighter ones still count, though any that are under that millionth count alike.
 - Where the weights leave a choice, each voice stays as near as it can to the drift of the chord before.
 - Rounding to hundredths of a cent can leave a pure interval a hundredth or two out, which a tolerance of 0 reports.

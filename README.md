@@ -78,7 +78,11 @@ tunings = choir.plan([c_major, a_minor], limits, (chords, interval) => {
 })
 ```
 
-Chords are tuned in order. Each gets the offsets within the limits that have the lowest cost, which adds up each interval's squared error and each held note's squared slide, by their weights. Planning takes about half a second for 100,000 chords of four voices, and under 2 seconds for 1,000 chords of forty.
+Chords are tuned in order. Each gets the offsets within the limits that have the lowest cost, which adds up each interval's squared error and each held note's squared slide, by their weights.
+
+Only the ratios between a chord's weights matter, and a huge one means "almost never give this up". The search can balance weights from a millionth of the heaviest interval's to a million times it. If some are lighter, it narrows the highest gap between two weights that's wider than 10,000 to 1, as far as that ratio, and the weights on each side keep their ratios. So beside a weight of 1e9, the standard ones are still balanced as usual. A weight above 0 that's still out of range counts as the end of the range.
+
+Planning takes about half a second for 100,000 chords of four voices, and under 2 seconds for 1,000 chords of forty.
 
 ## What's proved
 Whatever weights the callback gives:

@@ -2,6 +2,7 @@
 
 import extra/dual
 import ./intervals { Weight }
+import ./scale { Scale }
 
 // Asks that the upper voice's offset be `cents` above the lower one's.
 pub data Stretch { lower: Size, upper: Size, cents: F64, weight: Weight }
@@ -20,11 +21,6 @@ pub type Cost {
   claim every stretch in @stretches { stretch.lower < @voices and stretch.upper < @voices }
   claim every anchor in @anchors { anchor.voice < @voices }
 
-// Weights are scaled so that the heaviest interval's is 1. Floats can't balance them against each
-// other, or against the tie-break, beyond this range.
-const lightest = 1e-6
-const heaviest = 1e6
-
 // Every voice is drawn to its home by this weight. It settles what nothing else does, so that
 // there's just one cheapest tuning.
 const tie_break = 1e-10
@@ -40,13 +36,13 @@ pub fn Cost.new(voices: Size, stretches: [Stretch], holds: [Anchor], level: F64)
   claim never panics
 
   wanted = stretches.filter(stretch => stretch.weight > 0.0)
-  unit = wanted.map(stretch => stretch.weight).max() else 1.0
   kept = holds.filter(hold => hold.weight > 0.0)
+  scale = Scale(wanted.map(stretch => stretch.weight), kept.map(hold => hold.weight))
 
   Cost {
     voices,
-    stretches: wanted.map(stretch => Stretch { ..stretch, weight: scaled(stretch.weight, unit) }),
-    anchors: kept.map(hold => Anchor { ..hold, weight: scaled(hold.weight, unit) }),
+    stretches: wanted.map(stretch => Stretch { ..stretch, weight: scale.count(stretch.weight) }),
+    anchors: kept.map(hold => Anchor { ..hold, weight: scale.count(hold.weight) }),
     homes: List.filled(voices, level),
   }
 }
@@ -62,8 +58,6 @@ pub fn Cost.with_homes(self, homes: [F64]) -> Cost {
 
   Cost { ..self, homes }
 }
-
-fn scaled(weight: Weight, unit: F64) -> Weight { (weight / unit).clamp(lightest, heaviest) }
 
 pub fn Cost.at<T: Float>(self, offsets: [T]) -> T {
   var total = T(0.0)
