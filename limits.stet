@@ -19,7 +19,7 @@ pub spec fn Limits.allow(self, offsets: [Cents]) -> Bool {
 
 // Rounds the offsets that the search proposes to hundredths of a cent. The search keeps to the
 // limits too, but in floats, so it's this step that guarantees them.
-pub fn Limits.round(self, proposed: [F64]) -> List<Cents> {
+internal fn Limits.round(self, proposed: [F64]) -> List<Cents> {
   claim result.size == proposed.size
   claim @allow(result)
   claim never panics except [nearest]

@@ -93,7 +93,7 @@ pub fn check_singable(progression: [Chord]) fails InvalidNote {
 }
 
 // Finds where the same voice sings the same pitch in this chord.
-pub fn Chord.position_of(self, note: Note) -> Size? {
+internal fn Chord.position_of(self, note: Note) -> Size? {
   @notes.find_where(sung => sung.voice == note.voice and sung.pitch == note.pitch)
 }
 
