@@ -2,6 +2,7 @@
 
 import choir { Chord, Interval, Limits, Note, Tuning, Weight }
 import random
+import system { FakeLog }
 
 const ratios = [
   1.0,
@@ -190,6 +191,27 @@ test "a chord's tuning doesn't depend on the chords after it" (seed: u32) {
   piece = random_piece(seed, [0.0, 1.0, 2.0, 5.0])
   count = each(1, 2, 7, 12)
   expect Piece { ..piece, chords: piece.chords[..count] }.plan() == piece.plan()[..count]
+}
+
+// The proof of `given_up` covers every callback only because of this.
+test "the callback is asked about each pair of notes exactly once" (seed: u32) {
+  piece = random_piece(seed, [0.0, 1e-9, 1.0, 1e9])
+  var log = FakeLog.new()
+  _ = with Log = edit log {
+    choir.plan(piece.chords, piece.limits, (_, interval) => {
+      Log.line("{interval.chord} {interval.lower} {interval.upper}")
+      piece.weights[Int(interval.kind)]
+    })
+  }
+
+  var expected = List<Text>()
+  for at, chord in piece.chords {
+    for pair in piece.pairs(at, chord.notes.map(_ => 0.0)) {
+      expected.push("{at} {pair.lower} {pair.upper}")
+    }
+  }
+
+  expect log.lines.sorted() == expected.sorted()
 }
 
 test "a piece is tuned alike in any key" (seed: u32, semitones: i32) {
