@@ -72,3 +72,20 @@ test "wishes that can all be met are met exactly, however uneven their weights" 
 
   expect tuned.offsets[0] == 0 and tuned.given_up.is_empty()
 }
+
+// The more voices there are, the larger the search's rounding errors are against the tie-break.
+test "a huge choir's first chord is centered, even with a huge weight on octaves" {
+  notes = List.filled_by(10 * each(6..=10), i => {
+    Note { voice: "{i}", pitch: 36 + 12 * (i % 4) + [0, 4, 7][i % 3] }
+  })
+
+  tunings = choir.plan(
+    [Chord { notes }],
+    Limits { max_offset: 50, max_drift: 50 },
+    (_, interval) => {
+      if interval.kind == :unison { 1e9 } else { interval.kind.standard_weight }
+    },
+  )
+
+  expect tunings[0].drift == 0
+}
