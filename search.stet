@@ -43,9 +43,9 @@ pub fn cheapest(cost: Cost, level: F64, max_offset: F64, max_drift: F64) -> List
     homes = offsets
     offsets = lowest_point(cost.with_homes(homes), level, max_offset, max_drift)
 
-    // Each move is shorter than the last, until only rounding errors are left.
+    // A move that's hardly shorter than the last is only rounding errors, which would add up.
     move = distance(homes, offsets)
-    if move < negligible_cents or move >= last_move { break }
+    if move < negligible_cents or move > 0.9 * last_move { break }
     last_move = move
   }
 
