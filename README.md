@@ -82,7 +82,7 @@ Chords are tuned in order. Each gets the offsets within the limits that have the
 
 Only the ratios between a chord's weights matter, and a huge one means "almost never give this up". The search can balance weights from a millionth of the heaviest interval's to a million times it. If some are lighter, it narrows the highest gap between two weights that's wider than 10,000 to 1, as far as that ratio, and the weights on each side keep their ratios. So beside a weight of 1e9, the standard ones are still balanced as usual. A weight above 0 that's still out of range counts as the end of the range.
 
-Planning takes about half a second for 100,000 chords of four voices, and under 2 seconds for 1,000 chords of forty.
+Planning takes about half a second for 100,000 chords of four voices, and under 2 seconds for 1,000 chords of forty. Weights that are more uneven than 100 to 1 take two or three times as long, and occasionally more. The time grows with up to the fourth power of the number of voices, so give a section one voice, and not each singer: one chord of 320 can take 10 seconds.
 
 ## What's proved
 Whatever weights the callback gives:
@@ -106,9 +106,10 @@ Every call checks that the search's floats are finite and fit in `Cents`, and wo
 A weight that's negative or isn't finite panics where your code makes it, as does a negative limit or tolerance.
 
 ## What's only tested
-- That the offsets have the lowest cost, so that no interval is given up and no held note moved for nothing. The proofs above would allow a plan in equal temperament that owned up to every loss. The right pairs of notes and the right held notes are proved to be found, but what the search makes of them is compared with an independent model, on random progressions.
+- That the offsets have the lowest cost, so that no interval is given up and no held note moved for nothing. The proofs above would allow a plan in equal temperament that owned up to every loss. The helpers that find a chord's pairs of notes and its held notes are proved, but not that the search is given those, or what it makes of them. Plans are compared with an independent model, on random progressions, with both ordinary and huge weights.
 - That the table of pure intervals and the standard weights are those above. A test reads them from this page.
-- That the examples on this page run, and print what it says.
-- That a chord's tuning doesn't depend on later chords, the key or the tolerance, and that rounding doesn't make the choir creep.
+- That the examples on this page run, and print what it says, and that the package exports just the functions that it describes.
+- That a chord's tuning doesn't depend on later chords, the key or the tolerance.
+- That the choir doesn't creep while it repeats an interval or holds a pedal note. Around a cycle of chords, rounding can move it by about a hundredth of a cent a lap, within the bound.
 
 The times above are measured by test/large.stet, when it's built with `stet build`. No proof or test limits them.

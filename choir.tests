@@ -308,6 +308,27 @@ test "nor does it creep back, once the choir has drifted" {
   expect tunings[5..].all(tuned => tuned.drift == tunings[4].drift)
 }
 
+// Up a fifth, down a minor third and down a major third is no comma, but 1.96 - 15.64 + 13.69
+// isn't 0.
+test "the rounded table of pure intervals can move the choir by a hundredth a lap" {
+  lap: List<List<Int>> = [[60, 67], [64, 67], [64, 72], [60, 72]]
+  tunings = plan(tied(List.filled(101, lap).flat_map(rows => rows)), roomy, standard_weight)
+  expect tunings[400].drift == 1
+}
+
+test "a chord that holds nothing is centered on the last one's mean, even if that was a solo" {
+  triad = tied([[48, 55, 64]])[0]
+  solo = Chord { notes: [Note { ..triad.notes[2], is_held: true }] }
+  tunings = plan([triad, solo, triad, solo, triad], roomy, standard_weight)
+  expect tunings.map(tuned => tuned.drift) == [0, -9.78, -9.78, -19.56, -19.56]
+}
+
+test "a voice with no weighted interval is sent as far as it takes to keep the drift" {
+  chords = tied([[60, 64, 67], [62, 64, 64]])
+  tunings = plan(chords, Limits { max_offset: 50, max_drift: 0 }, standard_weight)
+  expect tunings[1].offsets == [19.56, -9.78, -9.78] and tunings[1].given_up.is_empty()
+}
+
 test interval_class {
   19 => 7
   -7 => 5
