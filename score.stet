@@ -117,8 +117,6 @@ pub fn intervals_in(progression: [Chord], at: Size) -> List<Interval> {
   notes = progression[at].notes
   var found = List<Interval>()
   for first in 0..notes.size {
-    invariant lists_pairs_before(found, notes, at, first, first)
-
     for second in first + 1..notes.size {
       invariant lists_pairs_before(found, notes, at, first, second)
 
