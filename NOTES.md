@@ -5,7 +5,7 @@
 - **Should seconds and tritones weigh a little?** Here they weigh 0, so at the drift bound a voice that has only those is sent as far as `max_offset` to balance the others, and nothing is reported. With a `max_drift` of 0, a D under two held Es that are 9.78 flat goes 19.56 sharp. A small weight would resist that, but would list those intervals as given up in ordinary seventh chords.
 - **Which minor seventh is pure?** Here it's 9:5, which agrees with pure thirds and fifths in both dominant and minor seventh chords. The barbershop seventh, 7:4, isn't offered.
 - **Should the choir return to pitch where nothing is held?** Here it stays at the drift that it had reached, even over a rest, since singers have nothing to take a new pitch from.
-- **Should the pure intervals add up exactly?** Here each is the nearest hundredth of a cent, so the two thirds miss the fifth by 0.01. A tolerance of 0 then reports a loss in every triad, and a cycle with no comma can creep by a hundredth a lap. Deriving them all from the fifth and the major third would make them add up, but would put some over a hundredth out, such as 17.61 for the minor seventh's 17.596.
+- **Should the pure intervals add up exactly?** Here each is the nearest hundredth of a cent, so the two thirds miss the fifth by 0.01. A tolerance of 0 then reports a loss in every major or minor triad, and a cycle with no comma can creep by a hundredth a lap. Deriving them all from the fifth and the major third would make them add up, but would put some over a hundredth out, such as 17.61 for the minor seventh's 17.596.
 
 ## What must always hold
 1. Every voice in every chord gets exactly one offset.

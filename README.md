@@ -112,4 +112,4 @@ A weight that's negative or isn't finite panics where your code makes it, as doe
 - That a chord's tuning doesn't depend on later chords, the key or the tolerance.
 - That the choir doesn't creep while it repeats an interval or holds a pedal note. Around a cycle of chords, rounding can move it by about a hundredth of a cent a lap, within the bound.
 
-The times above are measured by test/large.stet, when it's built with `stet build`. No proof or test limits them.
+The times above for four and forty voices at the standard weights are measured by test/large.stet, when it's built with `stet build`, and the others were measured by hand. No proof or test limits them.
