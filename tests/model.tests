@@ -193,6 +193,27 @@ test "a chord's tuning doesn't depend on the chords after it" (seed: u32) {
   expect Piece { ..piece, chords: piece.chords[..count] }.plan() == piece.plan()[..count]
 }
 
+// Forgets which chord each loss is in, so that chords in different places can be compared.
+fn unplaced(tuned: Tuning) -> Tuning {
+  given_up = tuned.given_up.map(lost => {
+    choir.Compromise { ..lost, interval: Interval { ..lost.interval, chord: 0 } }
+  })
+
+  Tuning { ..tuned, given_up }
+}
+
+// Each of a piece's chords is struck afresh after the first few, so one of them is a repeat.
+test "a chord that holds nothing is tuned as if it opened the piece" (seed: u32) {
+  piece = random_piece(seed, each([0.0, 1.0, 2.0, 5.0], [0.0, 5e-324, 1.0, 1e9]))
+  before = piece.chords[..each(2, 12)] + List.filled(each(0, 1), Chord { notes: [] })
+  for chord in piece.chords {
+    if chord.notes.is_empty() { continue }
+    fresh = Chord { notes: chord.notes.map(note => Note { ..note, is_held: false }) }
+    later = Piece { ..piece, chords: before + [fresh] }.plan()[before.size]
+    expect unplaced(later) == Piece { ..piece, chords: [fresh] }.plan()[0]
+  }
+}
+
 // The proof of `given_up` covers every callback only because of this.
 test "the callback is asked about each pair of notes exactly once" (seed: u32) {
   piece = random_piece(seed, [0.0, 1e-9, 1.0, 1e9])
