@@ -51,6 +51,12 @@ pub fn plan(
     every at, tuned in result { tuned.reports_losses(progression, at, weigh, tolerance) }
   }
 
+  claim if succeeds {
+    every at, tuned in result {
+      tuned.ignores_the_past(progression, at, limits, weigh, tolerance)
+    }
+  }
+
   claim never panics except [bounds.nearest]
   claim terminates
 
@@ -67,7 +73,9 @@ pub fn plan(
     }
 
     drift = tunings.last()?.drift else 0
-    tunings.push(tune(chord.notes.size, wishes, holds, drift, limits, tolerance))
+    tuned = tune(chord.notes.size, wishes, holds, drift, limits, tolerance)
+    prove tuned.reports_losses(progression, at, weigh, tolerance)
+    tunings.push(tuned)
   }
 
   tunings

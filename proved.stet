@@ -3,7 +3,7 @@
 
 import ./choir { Chord, Interval, InvalidNote, Limit, Limits, Tuning, Weight }
 import ./limits as bounds
-import ./score { is_singable }
+import ./score { is_singable, is_struck_afresh }
 import ./tuning { rests_keep_drift }
 
 // Nothing provides this port, so a proof has to allow for any weight in answer to any call.
@@ -54,6 +54,51 @@ pub fn plan_with_any_weights(
     hold_weight,
     tolerance,
   )
+}
+
+// Plans two pieces, of which `other` opens with the chord that `piece` has at index `at`, and gives
+// it the same weights in both. Returns its two tunings.
+pub fn plan_later_and_opening(
+  piece: [Chord],
+  at: Size,
+  other: [Chord],
+  limits: Limits,
+  weights: Map<Interval, Weight>,
+  hold_weight: Weight,
+  tolerance: Limit,
+) -> (Tuning, Tuning) fails InvalidNote {
+  proved require at < piece.size and is_struck_afresh(piece[at]) and other.first() == piece[at]
+  claim succeeds == (is_singable(piece) and is_singable(other))
+  claim if succeeds {
+    result.0.offsets == result.1.offsets and result.0.drift == result.1.drift
+  }
+
+  later = choir.plan(
+    piece,
+    limits,
+    (_, interval) => look_up(weights, interval),
+    hold_weight,
+    tolerance,
+  )[at]
+  opening = choir.plan(
+    other,
+    limits,
+    (_, interval) => look_up(weights, Interval { ..interval, chord: at }),
+    hold_weight,
+    tolerance,
+  )[0]
+  proof tuning.tuned_alike(
+    later,
+    opening,
+    piece,
+    at,
+    other,
+    limits,
+    (_, interval) => look_up(weights, interval),
+    (_, interval) => look_up(weights, Interval { ..interval, chord: at }),
+    tolerance,
+  )
+  (later, opening)
 }
 
 fn look_up(weights: Map<Interval, Weight>, interval: Interval) -> Weight {

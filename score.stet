@@ -1,5 +1,7 @@
 // A chord progression, and what makes one singable.
 
+part proofs/score
+
 import ./intervals { IntervalKind, kind_between }
 
 // `voice` is the name of who sings it. `pitch` counts equal-tempered semitones from any fixed note,
@@ -92,6 +94,11 @@ pub fn check_singable(progression: [Chord]) fails InvalidNote {
   }
 }
 
+// Whether a chord has notes, and none of them is marked as held.
+pub spec fn is_struck_afresh(chord: Chord) -> Bool {
+  not chord.notes.is_empty() and every note in chord.notes { not note.is_held }
+}
+
 // Finds where the same voice sings the same pitch in this chord.
 internal fn Chord.position_of(self, note: Note) -> Size? {
   @notes.find_where(sung => sung.voice == note.voice and sung.pitch == note.pitch)
@@ -113,12 +120,14 @@ pub fn intervals_in(progression: [Chord], at: Size) -> List<Interval> {
   }
 
   claim result.all_distinct(interval => interval)
+  claim result.strictly_sorted(is_listed_before)
 
   notes = progression[at].notes
   var found = List<Interval>()
   for first in 0..notes.size {
     for second in first + 1..notes.size {
       invariant lists_pairs_before(found, notes, at, first, second)
+      invariant found.strictly_sorted(is_listed_before)
 
       is_rising = notes[first].pitch <= notes[second].pitch
       (lower, upper) = if is_rising { (first, second) } else { (second, first) }
@@ -128,6 +137,12 @@ pub fn intervals_in(progression: [Chord], at: Size) -> List<Interval> {
   }
 
   found
+}
+
+// Pairs are in order of the note that's listed first, and then of the other.
+spec fn is_listed_before(a: Interval, b: Interval) -> Bool {
+  (a_first, b_first) = (min(a.lower, a.upper), min(b.lower, b.upper))
+  a_first < b_first or a_first == b_first and max(a.lower, a.upper) < max(b.lower, b.upper)
 }
 
 // Whether `found` has just the intervals of the pairs that come before (first, second), once each.

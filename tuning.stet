@@ -1,9 +1,11 @@
 // Tunes one chord, given what's wanted of it.
 
+part proofs/tuning
+
 import ./cost { Anchor, Cost, Stretch }
 import ./intervals { Cents, Weight }
 import ./limits { Limit, Limits, drift_of, furthest_offset }
-import ./score { Chord, Interval }
+import ./score { Chord, Interval, intervals_in, is_struck_afresh }
 import ./search
 
 // `offsets` has each note's distance from equal temperament, in the order of the chord's notes.
@@ -81,6 +83,29 @@ pub spec fn rests_keep_drift(tunings: [Tuning]) -> Bool {
       tuned.drift == if at == 0 { 0 } else { tunings[at - 1].drift }
     }
   }
+}
+
+// Whether the chord at index `at`, if it's struck afresh, is tuned from its own wishes alone.
+// `returns _` says that a call doesn't panic, which `tuned_alike` needs to know.
+pub spec fn Tuning.ignores_the_past(
+  self,
+  progression: [Chord],
+  at: Int,
+  limits: Limits,
+  weigh: fn([Chord], Interval) -> Weight,
+  tolerance: Limit,
+) -> Bool {
+  opaque
+  0 <= at < progression.size
+    and if is_struck_afresh(progression[at]) {
+      intervals_in(progression, at) returns _ and {
+        voices = progression[at].notes.size
+        wishes = intervals_in(progression, at)
+          .map(interval => Wish { interval, weight: weigh(progression, interval) })
+        tune(voices, wishes, [], 0, limits, tolerance) returns _
+          and self == tune(voices, wishes, [], 0, limits, tolerance)
+      }
+    }
 }
 
 // `drift` is where the choir was before this chord, and where it stays if nothing moves it.
