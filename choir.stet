@@ -27,7 +27,8 @@ pub type Limits = bounds.Limits
 pub type Tuning = tuning.Tuning
 pub type Compromise = tuning.Compromise
 
-// Returns a tuning for each chord.
+// Returns a tuning for each chord. One that has notes and holds none of them is tuned as if it
+// opened the piece, and one that holds a note is tuned from the chord before it.
 //
 // `weigh` is asked once for each pair of notes in each chord how much it matters that they're pure.
 // `hold_weight` says, on the same scale, how much it matters that a held note keeps its pitch.
@@ -72,8 +73,11 @@ pub fn plan(
       holds_in(chord, progression[at - 1], tunings[at - 1], hold_weight)
     }
 
-    drift = tunings.last()?.drift else 0
+    // With nothing held, the choir returns to pitch. A rest only passes the drift on.
+    returns_to_pitch = holds.is_empty() and not chord.notes.is_empty()
+    drift = if returns_to_pitch { 0 } else { tunings.last()?.drift else 0 }
     tuned = tune(chord.notes.size, wishes, holds, drift, limits, tolerance)
+    prove if score.is_struck_afresh(chord) { holds.is_empty() and drift == 0 }
     prove tuned.reports_losses(progression, at, weigh, tolerance)
     tunings.push(tuned)
   }

@@ -84,11 +84,11 @@ test "a held note is followed by its voice, and not by its place in the list" {
   expect tunings[1].offsets[0] == tunings[0].offsets[1]
 }
 
-test "the drift carries over a rest, and over a chord that holds nothing" {
+test "the drift carries over a rest, but not into a chord that holds nothing" {
   chords = comma_pump(1) + tied([[], [53, 57, 60], [62]])
   tunings = plan(chords, roomy, standard_weight)
   expect tunings[5].offsets.is_empty()
-  expect tunings[5..].all(tuned => tuned.drift == tunings[4].drift)
+  expect tunings[5..].map(tuned => tuned.drift) == [tunings[4].drift, 0, 0]
 }
 
 test "the callback can look up the progression, to weigh only the intervals above the bass" {
@@ -297,15 +297,18 @@ test "any notes, limits and weights get a plan" (
 
 // Each voice's exact offset is halfway between two hundredths here, and so may their mean be.
 test "rounding doesn't make the choir creep while a duet repeats its interval" {
-  duet = tied([[60, 60 + each(0..12)]])[0]
-  tunings = plan(List.filled(500, duet), roomy, (_, _) => 1.0)
+  held = tied(List.filled(500, [60, 60 + each(0..12)]))
+  chords = each(held, List.filled(500, held[0]))
+  tunings = plan(chords, roomy, (_, _) => 1.0, hold_weight: each(0.0, 16.0))
   expect tunings.all(tuned => tuned.drift == 0)
 }
 
+// The maximum offset pushes the triad off center. Weightless holds pass on that drift, and no more.
 test "nor does it creep back, once the choir has drifted" {
-  chords = comma_pump(1) + List.filled(50, tied([[60, 60 + each(0..12)]])[0])
-  tunings = plan(chords, roomy, standard_weight)
-  expect tunings[5..].all(tuned => tuned.drift == tunings[4].drift)
+  triad: List<Int> = [60, 64, 67]
+  chords = tied([triad] + List.filled(50, [60, 60 + each(0..12)]))
+  tunings = plan(chords, Limits { ..roomy, max_offset: 9.5 }, standard_weight, hold_weight: 0.0)
+  expect tunings[0].drift > 0 and tunings.all(tuned => tuned.drift == tunings[0].drift)
 }
 
 // Up a fifth, down a minor third and down a major third is no comma, but 1.96 - 15.64 + 13.69
@@ -316,11 +319,11 @@ test "the rounded table of pure intervals can move the choir by a hundredth a la
   expect tunings[400].drift == 1
 }
 
-test "a chord that holds nothing is centered on the last one's mean, even if that was a solo" {
+test "a solo's drift is its own offset, and doesn't pass to a chord that holds nothing" {
   triad = tied([[48, 55, 64]])[0]
   solo = Chord { notes: [Note { ..triad.notes[2], is_held: true }] }
   tunings = plan([triad, solo, triad, solo, triad], roomy, standard_weight)
-  expect tunings.map(tuned => tuned.drift) == [0, -9.78, -9.78, -19.56, -19.56]
+  expect tunings.map(tuned => tuned.drift) == [0, -9.78, 0, -9.78, 0]
 }
 
 test "a voice with no weighted interval is sent as far as it takes to keep the drift" {

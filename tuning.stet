@@ -108,7 +108,7 @@ pub spec fn Tuning.ignores_the_past(
     }
 }
 
-// `drift` is where the choir was before this chord, and where it stays if nothing moves it.
+// `drift` is where the choir starts this chord, and where it stays if nothing moves it.
 pub fn tune(
   voices: Size,
   wishes: [Wish],
