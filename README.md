@@ -51,12 +51,17 @@ It returns a `Tuning` for each chord. Cents are exact decimals with two places.
 | Field | What it is |
 |-|-|
 | `offsets` | One for each note, in the order of the chord's notes. Sharp is positive. |
-| `drift` | The mean of the offsets. A rest keeps the drift of the chord before it. |
+| `drift` | The mean of the offsets, so it can change with the voicing alone. A rest keeps the drift of the chord before it. |
 | `given_up` | Each interval that has a weight above 0 and is past the tolerance, and how much too wide it is. |
 
 It fails with an `InvalidNote`, which names the chord and the voice, if a voice has two notes in one chord, or holds a note that it didn't sing in the chord just before. If there are several mistakes, it names the first.
 
 `interval_class(semitones)` reduces any interval, rising or falling, to a class from 0 to 11.
+
+## Held notes
+Where nothing is held, the choir returns to pitch. A chord that has notes, none of them marked as held, gets exactly the offsets that it would get, with the same weights and limits, if it opened the piece. That goes for a chord after a rest, and for one that strikes the same notes again or passes them to other voices. So to keep a pitch, mark it as held.
+
+A chord with a note marked as held is tuned from the chord before it, and carries that chord's drift on even if `hold_weight` is 0. The drift bound applies to a solo too, so a note that's held alone slides if it's past `max_drift`.
 
 ## Weights
 `standard_weight` uses this table. An interval that's wider than an octave counts as the one inside it, so an octave is a unison.
@@ -68,6 +73,10 @@ It fails with an `InvalidNote`, which names the chord and the voice, if a voice 
 | `major_third`, `minor_third`, `major_sixth`, `minor_sixth` | 5:4, 6:5, 5:3, 8:5 | 2 |
 | `major_seventh`, `minor_seventh` | 15:8, 9:5 | 1 |
 | `major_second`, `minor_second`, `tritone` | 9:8, 16:15, 45:32 | 0 |
+
+The pure minor seventh is 9:5, and the barbershop seventh, 7:4, isn't offered. Each pure interval is taken to its nearest hundredth of a cent, so they don't add up exactly: the two thirds miss the fifth by 0.01, and a tolerance of 0 reports a loss in every major or minor triad.
+
+To keep seconds and tritones in tune, give them a weight. At 0 they're never reported, and at the drift bound a voice that has only those can be sent as far as `max_offset` to balance the others. With a weight, they may be listed as given up in ordinary seventh chords.
 
 For weights of your own, pass a callback. It's given the progression, which it can only read, and an `Interval`, which has the `kind`, and the positions of the `chord` and of its `lower` and `upper` notes. This one cares most about fifths, and about the last chord:
 
@@ -90,11 +99,12 @@ Whatever weights the callback gives:
 - Every voice in every chord has exactly one offset, and none is past `max_offset`.
 - No chord's drift is past `max_drift`, either as it's reported or as the exact mean of its offsets. Apart from a rest's, the reported drift is that mean to the nearest hundredth of a cent.
 - A rest keeps the drift of the chord before it, and one that opens the piece has a drift of 0.
+- A chord that has notes and holds none of them gets the same offsets and drift as it would, with the same weights and limits, at the opening of a piece.
 - `given_up` has exactly the intervals that weigh more than 0 and are past the tolerance, once each and with their real errors. An error is measured from the package's table of pure intervals, in hundredths of a cent.
 - `plan` finishes, if the callback does and memory doesn't run out.
 - `plan` doesn't panic, unless the callback does or the check below fails.
 
-The prover checks `plan` only for the callbacks that it's shown, so proved.stet shows it one that may answer anything. For `given_up`, it shows it any table of weights instead. That covers every callback as long as each interval is asked about once, which is only tested.
+The prover checks `plan` only for the callbacks that it's shown, so proved.stet shows it one that may answer anything. For `given_up` and the return to pitch, it shows it any table of weights instead. That covers every callback as long as each interval is asked about once, which is only tested.
 
 It's also proved that `interval_class` always returns a class from 0 to 11, which is a whole number of octaves from its argument.
 
@@ -109,7 +119,8 @@ A weight that's negative or isn't finite panics where your code makes it, as doe
 - That the offsets have the lowest cost, so that no interval is given up and no held note moved for nothing. The proofs above would allow a plan in equal temperament that owned up to every loss. The helpers that find a chord's pairs of notes and its held notes are proved, but not that the search is given those, or what it makes of them. Plans are compared with an independent model, on random progressions, with both ordinary and huge weights.
 - That the table of pure intervals and the standard weights are those above. A test reads them from this page.
 - That the examples on this page run, and print what it says, and that the package exports just the functions that it describes.
+- That a chord with a held note carries on the drift of the chord before it, whatever the hold weighs.
 - That a chord's tuning doesn't depend on later chords, the key or the tolerance.
-- That the choir doesn't creep while it repeats an interval or holds a pedal note. Around a cycle of chords, rounding can move it by about a hundredth of a cent a lap, within the bound.
+- That the choir doesn't creep while it repeats an interval or holds a pedal note. Around a cycle of chords that each hold a note, rounding can move it by about a hundredth of a cent a lap, within the bound.
 
 The times above for four and forty voices at the standard weights are measured by test/large.stet, when it's built with `stet build`, and the others were measured by hand. No proof or test limits them.
