@@ -1,7 +1,7 @@
 # Notes
 
 ## Open questions
-None.
+- Which weights is "no phrase costs more than it does chord by chord" measured by, where they're too uneven to fit? A phrase's are brought into range together, and a chord's alone, so a chord that weighs under a millionth of its neighbor can be balanced less finely when it's planned ahead. The planner takes the lowest cost by the weights as they're brought into range for the phrase.
 
 ## What must always hold
 1. Every voice in every chord gets exactly one offset.
@@ -9,13 +9,19 @@ None.
 3. The choir's drift never passes the stated bound, at any chord.
 4. Any whole number of semitones, even a negative one, reduces to a class from 0 to 11 that's a whole number of octaves away.
 5. The weighting callback can look at the progression, and can never alter it.
-6. A chord is tuned as well as its weights and the limits allow: no interval is given up, and no held note moved, for nothing.
+6. A chord, or a phrase if it's planned ahead, is tuned as well as its weights and the limits allow: no interval is given up, and no held note moved, for nothing.
 7. The plan tells the truth: each drift is that of the offsets, and every wanted interval that's out of tune is listed.
 8. A chord that has notes and holds none of them is tuned the same, whatever came before it.
+9. Planned ahead, no phrase costs more than it does chord by chord, apart from rounding.
+10. A phrase is tuned exactly the same, whatever comes before or after it.
+11. Every held note that moves by more than the tolerance is listed with its real slide, and no other note is.
 
 ## Other rules
-- The planner doesn't look ahead, so a chord's offsets depend only on its own weights and the chords before it. The choir may sink all the way to the bound before anything is given up.
-- The first chord, like any that holds nothing, is centered on the given pitch, unless `max_offset` makes that costly.
-- Where the weights leave a choice, each voice stays as near as it can to the drift of the chord before, or to equal temperament if the chord holds nothing.
-- Rounding to hundredths of a cent can leave a pure interval a hundredth or two out, which a tolerance of 0 reports.
-- Past about 100 voices, the floats' own rounding can move the choir by a hundredth of a cent or more with each chord that holds a note.
+- A phrase begins at each chord that has notes and holds none, and goes on through each chord that holds one, whatever the hold weighs. A rest is in no phrase.
+- Planned ahead, a phrase's chords are tuned together, and its weights are brought into range together. Of its cheapest tunings, it gets the one with the least sum of squared offsets.
+- A slide goes by the rounded offsets, and is listed whatever the hold weighs.
+- Chord by chord, a chord's offsets depend only on its own weights and the chords before it. The choir may sink all the way to the bound before anything is given up.
+- Chord by chord, the first chord, like any that holds nothing, is centered on the given pitch, unless `max_offset` makes that costly.
+- Chord by chord, where the weights leave a choice, each voice stays as near as it can to the drift of the chord before, or to equal temperament if the chord holds nothing.
+- Rounding to hundredths of a cent can leave a pure interval a hundredth or two out, or move a held note by a hundredth, which a tolerance of 0 reports.
+- Chord by chord, past about 100 voices, the floats' own rounding can move the choir by a hundredth of a cent or more with each chord that holds a note.
