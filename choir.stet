@@ -8,7 +8,8 @@ pub module
 import ./cost { Anchor }
 import ./intervals
 import ./limits as bounds
-import ./score
+import ./score { Tie }
+import ./slides { slides_of }
 import ./tuning { Wish, rests_keep_drift, tune }
 
 pub type Cents = intervals.Cents
@@ -26,13 +27,15 @@ pub type Limit = bounds.Limit
 pub type Limits = bounds.Limits
 pub type Tuning = tuning.Tuning
 pub type Compromise = tuning.Compromise
+pub type Slide = slides.Slide
 
 // Returns a tuning for each chord. One that has notes and holds none of them is tuned as if it
 // opened the piece, and one that holds a note is tuned from the chord before it.
 //
 // `weigh` is asked once for each pair of notes in each chord how much it matters that they're pure.
 // `hold_weight` says, on the same scale, how much it matters that a held note keeps its pitch.
-// An interval with any weight is reported as given up if it's more than `tolerance` from pure.
+// An interval with any weight is reported as given up if it's more than `tolerance` from pure, and
+// a held note as a slide if it moves by more than that.
 pub fn plan(
   progression: [Chord],
   limits: Limits,
@@ -67,16 +70,15 @@ pub fn plan(
   for at, chord in progression {
     wishes = score.intervals_in(progression, at)
       .map(interval => Wish { interval, weight: weigh(progression, interval) })
-    holds = if at == 0 {
-      []
-    } else {
-      holds_in(chord, progression[at - 1], tunings[at - 1], hold_weight)
-    }
+    ties = score.ties_in(progression, at)
+    before: [Cents] = if at == 0 { [] } else { tunings[at - 1].offsets }
+    holds = anchors(ties, before, hold_weight)
 
     // With nothing held, the choir returns to pitch. A rest only passes the drift on.
     returns_to_pitch = holds.is_empty() and not chord.notes.is_empty()
     drift = if returns_to_pitch { 0 } else { tunings.last()?.drift else 0 }
-    tuned = tune(chord.notes.size, wishes, holds, drift, limits, tolerance)
+    var tuned = tune(chord.notes.size, wishes, holds, drift, limits, tolerance)
+    tuned.slides = slides_of(ties, before, tuned.offsets, tolerance)
     prove if score.is_struck_afresh(chord) { holds.is_empty() and drift == 0 }
     prove tuned.reports_losses(progression, at, weigh, tolerance)
     tunings.push(tuned)
@@ -100,33 +102,15 @@ pub fn interval_class(semitones: Int) -> IntervalClass {
 }
 
 // Anchors each held note to the offset that it had in the chord before.
-fn holds_in(chord: Chord, before: Chord, tuned_before: Tuning, weight: Weight) -> List<Anchor> {
-  proved require tuned_before.offsets.size == before.notes.size
-  proved require every note in chord.notes {
-    if note.is_held {
-      any sung in before.notes { sung.voice == note.voice and sung.pitch == note.pitch }
-    }
-  }
-
-  claim every voice, note in chord.notes {
-    note.is_held == any hold in result { hold.voice == voice }
-  }
-
-  claim every hold in result {
-    hold.voice < chord.notes.size and hold.weight == weight and any position, sung in before.notes {
-      sung.voice == chord.notes[hold.voice].voice
-        and identical(hold.cents, F64(tuned_before.offsets[position]))
-    }
+fn anchors(ties: [Tie], before: [Cents], weight: Weight) -> List<Anchor> {
+  proved require every tie in ties { tie.from < before.size }
+  claim result.size == ties.size and every i, hold in result {
+    hold.voice == ties[i].note
+      and hold.weight == weight
+      and identical(hold.cents, F64(before[ties[i].from]))
   }
 
   claim never panics
 
-  var holds = List<Anchor>()
-  for voice, note in chord.notes {
-    if not note.is_held { continue }
-    position = before.position_of(note) else panic("the progression was checked")
-    holds.push(Anchor { voice, cents: F64(tuned_before.offsets[position]), weight })
-  }
-
-  holds
+  ties.map(tie => Anchor { voice: tie.note, cents: F64(before[tie.from]), weight })
 }

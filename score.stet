@@ -15,6 +15,9 @@ pub data Chord { notes: List<Note> }
 // unison, `lower` is the one that's listed first.
 pub data Interval { chord: Size, lower: Size, upper: Size, kind: IntervalKind }
 
+// A held note. `note` is its position in its chord, and `from` its position in the chord before.
+pub data Tie { note: Size, from: Size }
+
 pub type Mistake = repeated_voice | nothing_to_hold
 
 // `chord` is a position in the progression, counting from 0.
@@ -100,8 +103,42 @@ pub spec fn is_struck_afresh(chord: Chord) -> Bool {
 }
 
 // Finds where the same voice sings the same pitch in this chord.
-internal fn Chord.position_of(self, note: Note) -> Size? {
+fn Chord.position_of(self, note: Note) -> Size? {
   @notes.find_where(sung => sung.voice == note.voice and sung.pitch == note.pitch)
+}
+
+// Whether `ties` has just the held notes of the chord at index `at`, in order, each with the place
+// of its voice in the chord before.
+pub spec fn lists_ties(ties: [Tie], progression: [Chord], at: Int) -> Bool {
+  require 0 <= at < progression.size
+
+  notes = progression[at].notes
+  ties.strictly_sorted((a, b) => a.note < b.note)
+    and (every position, note in notes {
+      note.is_held == any tie in ties { tie.note == position }
+    })
+    and every tie in ties {
+      at > 0
+        and tie.note < notes.size
+        and tie.from < progression[at - 1].notes.size
+        and progression[at - 1].notes[tie.from].voice == notes[tie.note].voice
+    }
+}
+
+// Lists the held notes of the chord at index `at`.
+pub fn ties_in(progression: [Chord], at: Size) -> List<Tie> {
+  proved require at < progression.size and is_singable(progression)
+  claim lists_ties(result, progression, at)
+  claim never panics
+
+  var ties = List<Tie>()
+  for position, note in progression[at].notes {
+    if not note.is_held { continue }
+    from = progression[at - 1].position_of(note) else panic("the progression was checked")
+    ties.push(Tie { note: position, from })
+  }
+
+  ties
 }
 
 // Whether an interval is between two of these notes, the right way up and of the right kind.

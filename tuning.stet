@@ -7,11 +7,17 @@ import ./intervals { Cents, Weight }
 import ./limits { Limit, Limits, drift_of, furthest_offset }
 import ./score { Chord, Interval, intervals_in, is_struck_afresh }
 import ./search
+import ./slides { Slide }
 
 // `offsets` has each note's distance from equal temperament, in the order of the chord's notes.
 // `drift` is their mean. Sharp is positive. `given_up` has the intervals that were wanted pure and
-// aren't.
-pub data Tuning { offsets: List<Cents>, drift: Cents, given_up: List<Compromise> }
+// aren't, and `slides` has the held notes that move.
+pub data Tuning {
+  offsets: List<Cents>,
+  drift: Cents,
+  given_up: List<Compromise>,
+  slides: List<Slide> = [],
+}
 
 // `error` is how much wider than pure the interval is sung. It's negative if that's narrower.
 pub data Compromise { interval: Interval, error: Cents }

@@ -187,6 +187,25 @@ test "whatever the weights, a plan keeps its limits and reports what it gave up"
   }
 }
 
+test "whatever the weights, a plan lists just the held notes that move" (seed: u32) {
+  piece = random_piece(seed, [0.0, 5e-324, 1.0, 5.0, 1e9])
+  tunings = piece.plan()
+  for at, tuned in tunings {
+    var expected = List<choir.Slide>()
+    for i, note in piece.chords[at].notes {
+      if not note.is_held { continue }
+      for j, sung in piece.chords[at - 1].notes {
+        cents = tuned.offsets[i] - tunings[at - 1].offsets[j]
+        if sung.voice == note.voice and cents.abs() > 1 {
+          expected.push(choir.Slide { note: i, cents })
+        }
+      }
+    }
+
+    expect tuned.slides == expected
+  }
+}
+
 test "a chord's tuning doesn't depend on the chords after it" (seed: u32) {
   piece = random_piece(seed, [0.0, 1.0, 2.0, 5.0])
   count = each(1, 2, 7, 12)

@@ -1,20 +1,9 @@
 // Where nothing is held the choir returns to pitch, and a held note still carries its drift on.
 
-import choir { Cents, Chord, Limits, Note, Tuning, Weight }
+import choir { Cents, Limits, Tuning, Weight }
+import ./notation { chord }
 
 const c_major: List<Cents> = [3.91, 5.87, -9.78]
-
-// Pitches go from the lowest voice up, a dash is a silent voice, and ~ marks a held note.
-fn chord(row: Str) -> Chord {
-  var notes = List<Note>()
-  for voice, word in row.words().list() {
-    if word == "-" { continue }
-    pitch = word.trim_suffix("~").to_int() else panic("{word} isn't a pitch")
-    notes.push(Note { voice: "{voice}", pitch, is_held: word.ends_with("~") })
-  }
-
-  Chord { notes }
-}
 
 fn sing(rows: [Str], max_offset: choir.Limit = 30, hold_weight: Weight = 16.0) -> List<Tuning> {
   limits = Limits { max_offset, max_drift: 10 }
