@@ -1,0 +1,78 @@
+// Solves symmetric linear equations in which each unknown is only tied to those near it. The time
+// grows with the number of unknowns, and not with its cube as in cholesky.stet.
+
+import ./wide { Wide }
+
+// `rows[i][gap]` is the entry in row i and column i - gap. Those further from the diagonal are 0.
+pub type Skyline { pub readonly rows: List<List<Wide>> }
+  claim every i, row in @rows { 1 <= row.size <= i + 1 }
+
+// Makes a matrix of zeros.
+pub fn Skyline.new(size: Size) -> Skyline {
+  claim result.rows.size == size
+
+  Skyline { rows: List.filled(size, [Wide(0.0)]) }
+}
+
+// Adds to an entry, and so to its mirror image.
+pub fn Skyline.add(edit self, i: Size, j: Size, amount: F64) {
+  require i < @rows.size, j < @rows.size
+  claim @rows.size == old @rows.size
+
+  gap = (i - j).abs()
+  edit row = @rows[max(i, j)]
+  row.grow_to(gap + 1, Wide(0.0))
+  row[gap] = row[gap].plus(Wide(amount))
+}
+
+// Returns the vector that the matrix takes to `product`. The matrix needn't be positive definite,
+// but its rows aren't swapped, so the first n equations have to settle the first n unknowns.
+pub fn Skyline.solve(take self, product: [Wide]) -> List<Wide> {
+  require product.size == @rows.size
+  claim result.size == product.size
+  claim never panics
+
+  @factor()
+
+  var solution = copy product
+  for i, row in @rows {
+    for gap in 1..row.size {
+      solution[i] = solution[i].minus(row[gap].times(solution[i - gap]))
+    }
+  }
+
+  for i, row in @rows { solution[i] = solution[i].times(row[0]) }
+  for i, row in reverse @rows {
+    for gap in 1..row.size {
+      solution[i - gap] = solution[i - gap].minus(row[gap].times(solution[i]))
+    }
+  }
+
+  solution
+}
+
+// Factors the matrix as L D Lᵀ. Afterward it holds L, with the reciprocals of D on its diagonal.
+fn Skyline.factor(edit self) {
+  claim @rows.size == old @rows.size
+
+  for i in 0..@rows.size {
+    width = @rows[i].size
+    for gap in reverse 1..width {
+      var entry = @rows[i][gap]
+      for further in 1..min(width - gap, @rows[i - gap].size) {
+        entry = entry.minus(@rows[i][gap + further].times(@rows[i - gap][further]))
+      }
+
+      @rows[i][gap] = entry
+    }
+
+    var pivot = @rows[i][0]
+    for gap in 1..width {
+      ratio = @rows[i][gap].times(@rows[i - gap][0])
+      pivot = pivot.minus(ratio.times(@rows[i][gap]))
+      @rows[i][gap] = ratio
+    }
+
+    @rows[i][0] = pivot.reciprocal()
+  }
+}
