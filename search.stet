@@ -10,10 +10,10 @@ import ./cholesky { Cholesky }
 import ./cost { Cost }
 
 // Which limit a voice is pinned at, if any, and the direction of that limit.
-table Pin | outward: F64 {
-  free    | 0.0
-  flat    | -1.0
-  sharp   | 1.0
+pub table Pin | outward: F64 {
+  free        | 0.0
+  flat        | -1.0
+  sharp       | 1.0
 }
 
 // Whether the search may change the mean of the offsets.

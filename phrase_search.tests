@@ -1,0 +1,93 @@
+import random
+import ./cost { Stretch }
+import ./intervals { Weight }
+import ./phrase_cost { Demand }
+import ./score { Tie }
+
+fn are_near(found: [List<F64>], expected: [F64]) -> Bool {
+  offsets = found.flat_map(chord => chord)
+  offsets.size == expected.size and every i, cents in expected { (offsets[i] - cents).abs() < 1e-6 }
+}
+
+// Voice 1 wants to be 12 cents below voice 0, and is then held alone.
+fn third_then_solo(hold_weight: Weight) -> PhraseCost {
+  third = Stretch { lower: 0, upper: 1, cents: -12.0, weight: 1.0 }
+  demands = [
+    Demand { voices: 2, stretches: [third], ties: [] },
+    Demand { voices: 1, stretches: [], ties: [Tie { note: 0, from: 1 }] },
+  ]
+
+  PhraseCost(demands, hold_weight)
+}
+
+test "with room to spare, every wish is met, as near to equal temperament as can be" {
+  hold_weight = each(5e-324, 1.0, 1e300)
+  expect are_near(cheapest(third_then_solo(hold_weight), 50.0, 50.0), [8.0, -4.0, -4.0])
+  expect are_near(cheapest(third_then_solo(0.0), 50.0, 50.0), [6.0, -6.0, 0.0])
+}
+
+test "the whole phrase moves to keep a limit, if that costs nothing" {
+  expect are_near(cheapest(third_then_solo(1.0), 7.0, 50.0), [7.0, -5.0, -5.0])
+  expect are_near(cheapest(third_then_solo(1.0), 50.0, 3.0), [9.0, -3.0, -3.0])
+}
+
+test "where the limits leave no way to meet every wish, the miss is shared by weight" {
+  expect are_near(cheapest(third_then_solo(4.0), 50.0, 0.0), [3.0, -3.0, 0.0])
+  expect are_near(cheapest(third_then_solo(1.0), 0.0, each(0.0, 5.0)), [0.0, 0.0, 0.0])
+}
+
+// Few and round values, so that places often meet their limits at the same moment.
+fn random_cost(edit rng: random.Rng, length: Size) -> PhraseCost {
+  weights = [0.0, 0.01, 1.0, 1.0, 3.0, 100.0]
+  var demands = List<Demand>()
+  for _ in 0..length {
+    voices = Size(1 + rng.below(5))
+    var stretches = List<Stretch>(), ties = List<Tie>()
+    for upper in 0..voices {
+      for lower in 0..upper {
+        cents = F64(rng.below(9) - 4) * 5.0
+        stretches.push(Stretch { lower, upper, cents, weight: weights[rng.below(6)] })
+      }
+
+      if upper < (demands.last()?.voices else 0) and rng.below(2) == 0 {
+        ties.push(Tie { note: upper, from: upper })
+      }
+    }
+
+    demands.push(Demand { voices, stretches, ties })
+  }
+
+  PhraseCost(demands, weights[rng.below(6)])
+}
+
+// Every allowed direction is a mix of raising one voice, lowering one, and doing both at once in
+// the same chord. So if none of those is downhill, a convex cost is at its lowest.
+fn expect_cheapest(cost: PhraseCost, max_offset: F64, max_drift: F64) {
+  chords = cheapest(cost, max_offset, max_drift)
+  downhill = cost.downhill(chords.flat_map(offsets => offsets + [offsets.sum()]))
+  for at, offsets in chords {
+    max_total = max_drift * F64(offsets.size)
+    expect offsets.all(cents => cents.abs() <= max_offset + 1e-7)
+    expect offsets.sum().abs() <= max_total + 1e-7
+
+    // Raising nobody is allowed if the total can fall, and lowering nobody if it can rise.
+    var raising = List<F64>(), lowering = List<F64>()
+    if offsets.sum() > 1e-7 - max_total { raising.push(0.0) }
+    if offsets.sum() < max_total - 1e-7 { lowering.push(0.0) }
+    for voice, cents in offsets {
+      gain = downhill[cost.spans[at].first + voice].high
+      if cents < max_offset - 1e-7 { raising.push(gain) }
+      if cents > 1e-7 - max_offset { lowering.push(-gain) }
+    }
+
+    expect raising.all(up => lowering.all(down => up + down < 1e-8))
+  }
+}
+
+test "the answer fits the limits, and no allowed direction makes it cheaper" (seed: u32) {
+  var rng = random.new(seed)
+  for length in [1, 2, 3, 5, 20] {
+    cost = random_cost(edit rng, Size(length))
+    expect_cheapest(cost, F64(rng.below(5)) * 5.0, F64(rng.below(5)) * 2.5)
+  }
+}
