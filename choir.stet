@@ -2,15 +2,18 @@
 //
 // `plan` gives each voice in each chord an offset from equal temperament. It balances pure
 // intervals against keeping held notes still, and keeps the choir's drift within a bound.
+// `plan_ahead` does the same for a whole phrase at a time.
 
 pub module
 
 import ./cost { Anchor }
 import ./intervals
 import ./limits as bounds
+import ./phrase_cost { Demand }
+import ./phrases
 import ./score { Tie }
 import ./slides { slides_of }
-import ./tuning { Wish, rests_keep_drift, tune }
+import ./tuning { Wish, rests_keep_drift, settle, tune }
 
 pub type Cents = intervals.Cents
 pub type IntervalClass = intervals.IntervalClass
@@ -68,19 +71,51 @@ pub fn plan(
 
   var tunings = List<Tuning>()
   for at, chord in progression {
-    wishes = score.intervals_in(progression, at)
-      .map(interval => Wish { interval, weight: weigh(progression, interval) })
+    wishes = wishes_in(progression, at, weigh)
     ties = score.ties_in(progression, at)
     before: [Cents] = if at == 0 { [] } else { tunings[at - 1].offsets }
     holds = anchors(ties, before, hold_weight)
-
-    // With nothing held, the choir returns to pitch. A rest only passes the drift on.
-    returns_to_pitch = holds.is_empty() and not chord.notes.is_empty()
-    drift = if returns_to_pitch { 0 } else { tunings.last()?.drift else 0 }
+    drift = starting_drift(chord, ties, tunings)
     var tuned = tune(chord.notes.size, wishes, holds, drift, limits, tolerance)
     tuned.slides = slides_of(ties, before, tuned.offsets, tolerance)
     prove if score.is_struck_afresh(chord) { holds.is_empty() and drift == 0 }
     prove tuned.reports_losses(progression, at, weigh, tolerance)
+    tunings.push(tuned)
+  }
+
+  tunings
+}
+
+// Is like `plan`, but tunes the chords of each phrase together, so that an early chord can make
+// room for a later one. A phrase begins at each chord that has notes and holds none of them, and
+// goes on through each chord that holds a note.
+//
+// Of a phrase's cheapest tunings within the limits, it takes the one nearest to equal temperament.
+pub fn plan_ahead(
+  progression: [Chord],
+  limits: Limits,
+  weigh: readonly fn([Chord], Interval) -> Weight,
+  hold_weight: Weight = 16.0,
+  tolerance: Limit = 1,
+) -> List<Tuning> fails InvalidNote {
+  score.check_singable(progression)
+
+  wishes = List.filled_by(progression.size, at => wishes_in(progression, at, weigh))
+  demands = List.filled_by(progression.size, at => Demand {
+    voices: progression[at].notes.size,
+    stretches: wishes[at].map(wish => wish.stretch()),
+    ties: score.ties_in(progression, at),
+  })
+
+  proposals = phrases.propose(demands, limits, hold_weight)
+
+  var tunings = List<Tuning>()
+  for at, chord in progression {
+    ties = demands[at].ties
+    before: [Cents] = if at == 0 { [] } else { tunings[at - 1].offsets }
+    drift = starting_drift(chord, ties, tunings)
+    var tuned = settle(proposals[at], wishes[at], drift, limits, tolerance)
+    tuned.slides = slides_of(ties, before, tuned.offsets, tolerance)
     tunings.push(tuned)
   }
 
@@ -99,6 +134,21 @@ pub fn interval_class(semitones: Int) -> IntervalClass {
   claim never panics
 
   intervals.interval_class(semitones)
+}
+
+fn wishes_in(
+  progression: [Chord],
+  at: Size,
+  weigh: readonly fn([Chord], Interval) -> Weight,
+) -> List<Wish> {
+  score.intervals_in(progression, at)
+    .map(interval => Wish { interval, weight: weigh(progression, interval) })
+}
+
+// With nothing held, the choir returns to pitch. A rest only passes the drift on.
+fn starting_drift(chord: Chord, ties: [Tie], earlier: [Tuning]) -> Cents {
+  returns_to_pitch = ties.is_empty() and not chord.notes.is_empty()
+  if returns_to_pitch { 0 } else { earlier.last()?.drift else 0 }
 }
 
 // Anchors each held note to the offset that it had in the chord before.

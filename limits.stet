@@ -11,6 +11,11 @@ pub data Limits { max_offset: Limit, max_drift: Limit }
 // offsets with each chord, and would soon outgrow both the search's floats and `Cents`.
 pub const furthest_offset: Limit = 1_000_000_000
 
+// Returns the limits that a search works within.
+internal fn Limits.reach(self) -> Limits {
+  Limits { ..self, max_offset: min(@max_offset, furthest_offset) }
+}
+
 // Whether each offset is within its limit, and so is their exact mean.
 pub spec fn Limits.allow(self, offsets: [Cents]) -> Bool {
   (every offset in offsets { -@max_offset.units <= offset.units <= @max_offset.units })

@@ -4,7 +4,7 @@ part proofs/tuning
 
 import ./cost { Anchor, Cost, Stretch }
 import ./intervals { Cents, Weight }
-import ./limits { Limit, Limits, drift_of, furthest_offset }
+import ./limits { Limit, Limits, drift_of }
 import ./score { Chord, Interval, intervals_in, is_struck_afresh }
 import ./search
 import ./slides { Slide }
@@ -141,12 +141,43 @@ pub fn tune(
 
   claim never panics except [limits.nearest]
 
-  if voices == 0 { return Tuning { offsets: [], drift, given_up: [] } }
+  if voices == 0 { return settle([], wishes, drift, limits, tolerance) }
 
-  reach = Limits { ..limits, max_offset: min(limits.max_offset, furthest_offset) }
+  reach = limits.reach()
   cost = Cost(voices, wishes.map(wish => wish.stretch()), holds, F64(drift))
   proposed = search.cheapest(cost, F64(drift), F64(reach.max_offset), F64(reach.max_drift))
-  offsets = reach.round(proposed)
+  settle(proposed, wishes, drift, limits, tolerance)
+}
+
+// Rounds the offsets that a search proposes, and says what they give up. `drift` is where the choir
+// starts this chord.
+pub fn settle(
+  proposed: [F64],
+  wishes: [Wish],
+  drift: Cents,
+  limits: Limits,
+  tolerance: Limit,
+) -> Tuning {
+  proved require every wish in wishes {
+    wish.interval.lower < proposed.size and wish.interval.upper < proposed.size
+  }
+
+  claim if drift.units.abs() <= limits.max_drift.units { result.is_sound(proposed.size, limits) }
+  claim if proposed.is_empty() { result.drift == drift }
+  claim if wishes.all_distinct(wish => wish.interval) {
+    lists_losses(
+      result.given_up,
+      result.offsets,
+      interval => is_wished(wishes, interval),
+      tolerance,
+    )
+  }
+
+  claim never panics except [limits.nearest]
+
+  if proposed.is_empty() { return Tuning { offsets: [], drift, given_up: [] } }
+
+  offsets = limits.reach().round(proposed)
   Tuning {
     offsets,
     drift: drift_of(offsets, drift),
@@ -167,7 +198,7 @@ fn compromises(wishes: [Wish], offsets: [Cents], tolerance: Limit) -> List<Compr
   })
 }
 
-fn Wish.stretch(self) -> Stretch {
+pub fn Wish.stretch(self) -> Stretch {
   Interval { lower, upper, kind, .. } = @interval
   Stretch { lower, upper, cents: F64(kind.pure_stretch), weight: @weight }
 }

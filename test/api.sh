@@ -3,7 +3,7 @@
 # of its `pub` methods along, so a helper on one has to be `internal`.
 set -eu
 
-expected='interval_class plan standard_weight'
+expected='interval_class plan plan_ahead standard_weight'
 found=$(
   stet doc choir.stet --quiet | sed -n 's/^pub fn \([A-Za-z_.]*\).*/\1/p' | sort | paste -sd ' ' -
 )
