@@ -2,6 +2,9 @@
 //
 // This is an active-set method, like the one for a chord in search.stet. Here a chord's total can
 // be pinned at the drift bound, just as a voice can at the maximum offset.
+//
+// Each step solves the whole phrase again, and a long one may need thousands of pins. So the search
+// pins several chords in a step, and lets go of all the pins that it can at once.
 
 import ./phrase_cost { PhraseCost, Span }
 import ./search { Pin, settling_leaves_fewer, unsettled }
@@ -10,8 +13,9 @@ import ./skyline { Skyline }
 // For each place, `moves` has its change, and `pushes` how hard it then presses sharp on its pin.
 type Step { moves: List<F64>, pushes: List<F64> }
 
-// A place that would pass its limit, and the fraction of a step that takes it there.
-type Stop { place: Size, fraction: F64 }
+// The place in a chord that would pass its limit first, and the fraction of a step that takes it
+// there.
+type Stop { span: Span, place: Size, fraction: F64 }
 
 // A pin is a spring this stiff, and a free total hangs on one as slack. Neither shows in the
 // answer, and the equations keep one shape whatever is pinned.
@@ -32,32 +36,64 @@ pub fn cheapest(cost: PhraseCost, max_offset: F64, max_drift: F64) -> List<List<
   cost.spans.map(span => copy cents[span.first..span.total])
 }
 
+// Each round pins places until a whole step fits, and then lets go of those that pull back inside.
 fn descend(cost: PhraseCost, limits: [F64]) -> List<F64> {
   curvature = cost.curvature()
   var cents = List.filled(cost.places, 0.0), pins = List.filled(cost.places, Pin.free)
-  var settled = Set<List<Pin>>()
+  var batch = Size(1), max_batch = cost.spans.size
+  var settled = Set<List<Pin>>(), is_wary = false
   loop {
     step = newton_step(cost, copy curvature, cents, pins)
     stops = cost.spans.filter_map(span => first_stop(span, cents, step.moves, limits))
-    if stops.min_by(stop => stop.fraction) is some(stop) {
-      for place, move in step.moves { cents[place] += stop.fraction * move }
-      pins[stop.place] = if step.moves[stop.place] > 0.0 { :sharp } else { :flat }
+    advance(edit cents, edit pins, step.moves, earliest(stops, batch))
+
+    // One pin can take the strain off hundreds of chords, so each round starts with small batches.
+    if not stops.is_empty() {
+      batch = min(batch + 1 + batch / 4, max_batch)
       continue
     }
 
-    for place, move in step.moves { cents[place] += move }
+    // Changing several pins at once can lead in circles, so the batches shrink with each round, and
+    // after a circle the search changes one at a time. A second circle is only rounding errors.
+    if settled.has(pins) {
+      if is_wary { return cents }
+      (is_wary, max_batch, settled) = (true, 1, Set<List<Pin>>())
+    }
 
-    // Coming back to the same pins means that only rounding errors are left to chase.
-    if settled.has(pins) { return cents }
     settled.add(pins)
+    (batch, max_batch) = (1, max(max_batch * 3 / 4, 1))
 
-    kept = List.filled_by(pins.size, place => {
-      if step.pushes[place] * pins[place].outward < 0.0 { Pin.free } else { pins[place] }
-    })
-
-    if kept == pins { return cents }
-    pins = kept
+    pulled = pulled_inward(step.pushes, pins)
+    if pulled.is_empty() { return cents }
+    for place in pulled.first_items(if is_wary { 1 } else { pulled.size }) { pins[place] = :free }
   }
+}
+
+// Lists the pinned places that would gain by leaving their limits, with the greatest gain first.
+fn pulled_inward(pushes: [F64], pins: [Pin]) -> List<Int> {
+  outward = List.filled_by(pins.size, place => pushes[place] * pins[place].outward)
+  places = List.filled_by(pins.size, place => place)
+  places.filter(place => outward[place] < 0.0).sorted_by(place => outward[place])
+}
+
+// Returns the first few stops in order, and any that tie with the last of those.
+fn earliest(stops: [Stop], count: Size) -> List<Stop> {
+  var sorted = stops.sorted_by(stop => stop.fraction)
+  var end = min(count, sorted.size)
+  while end < sorted.size and sorted[end].fraction == sorted[end - 1].fraction { end += 1 }
+  sorted.truncate(end)
+  sorted
+}
+
+// Takes each stop's chord to its limit, and pins it there. The others go as far as the last stop.
+fn advance(edit cents: [F64], edit pins: [Pin], moves: [F64], stops: [Stop]) {
+  var fractions = List.filled(moves.size, stops.last()?.fraction else 1.0)
+  for Stop { span, place, fraction } in stops {
+    fractions[span.first..span.total + 1].fill(fraction)
+    pins[place] = if moves[place] > 0.0 { :sharp } else { :flat }
+  }
+
+  for place, move in moves { cents[place] += fractions[place] * move }
 }
 
 // Returns the step to the lowest cost that the pins allow, ignoring the other limits.
@@ -92,7 +128,7 @@ fn first_stop(span: Span, cents: [F64], moves: [F64], limits: [F64]) -> Stop? {
     room = max(limits[place] - if move > 0.0 { cents[place] } else { -cents[place] }, 0.0)
     if move.abs() <= room + negligible_cents { continue }
     fraction = room / move.abs()
-    if fraction < (first?.fraction else 1.0) { first = Stop { place, fraction } }
+    if fraction < (first?.fraction else 1.0) { first = Stop { span, place, fraction } }
   }
 
   first

@@ -91,3 +91,15 @@ test "the answer fits the limits, and no allowed direction makes it cheaper" (se
     expect_cheapest(cost, F64(rng.below(5)) * 5.0, F64(rng.below(5)) * 2.5)
   }
 }
+
+// In each of these, a chord has its total and all its voices at their limits at once, and letting
+// go of several pins together leads back to the same ones.
+test "a search that goes round in a circle still finds the cheapest tuning" {
+  var rng = random.new(each(176_215, 189_622, 892_720))
+  expect_cheapest(random_cost(edit rng, 8), 5.0, 0.0)
+}
+
+test "a long phrase is tuned as cheaply as it can be, where the limits press on most chords" {
+  var rng = random.new(1)
+  expect_cheapest(random_cost(edit rng, 1000), 5.0, each(0.0, 2.5))
+}

@@ -1,6 +1,7 @@
-// Plans pieces of the sizes that README.md names, and checks their limits.
+// Plans pieces of the sizes that README.md names, and checks their limits and the time to plan
+// ahead.
 
-import choir { Chord, Limits, Note }
+import choir { Chord, Limits, Note, Tuning }
 import random
 
 // Each voice holds about a third of its notes, and the rest are any in four octaves.
@@ -21,18 +22,47 @@ fn random_piece(length: Size, voices: Size) -> List<Chord> {
   chords
 }
 
+// The lowest voice holds a pedal note through each phrase, and the others hold what they held.
+fn in_phrases(chords: [Chord], length: Size) -> List<Chord> {
+  List.filled_by(chords.size, at => {
+    goes_on = at % length > 0
+    pedal = Note { voice: "0", pitch: 36, is_held: goes_on }
+    others = chords[at].notes[1..].map(note => Note { ..note, is_held: note.is_held and goes_on })
+    Chord { notes: [pedal] + others }
+  })
+}
+
+fn check_limits(chords: [Chord], tunings: [Tuning], limits: Limits) {
+  is_within_limits = tunings.size == chords.size and every at, tuned in tunings {
+    tuned.offsets.size == chords[at].notes.size
+      and tuned.offsets.all(offset => offset.abs() <= limits.max_offset)
+      and tuned.offsets.sum().abs() <= limits.max_drift * tuned.offsets.size
+  }
+
+  if not is_within_limits { panic("the plan breaks a limit") }
+}
+
 fn main() {
   for (length, voices) in [(Size(100_000), Size(4)), (1_000, 40)] {
     chords = random_piece(length, voices)
+    limits = Limits { max_offset: 15, max_drift: 5 }
     started = Clock.monotonic()
-    tunings = choir.plan(chords, Limits { max_offset: 15, max_drift: 5 }, choir.standard_weight)
+    tunings = choir.plan(chords, limits, choir.standard_weight)
     Console.print("{length} chords of {voices} voices took {Clock.monotonic() - started}")
+    check_limits(chords, tunings, limits)
+  }
 
-    is_within_limits = tunings.all(
-      tuned => tuned.offsets.size == voices
-        and tuned.offsets.all(offset => offset.abs() <= 15)
-        and tuned.offsets.sum().abs() <= choir.Cents(5) * voices
-    )
-    if tunings.size != length or not is_within_limits { panic("the plan breaks a limit") }
+  for (length, phrase) in [(Size(1_000), Size(1_000)), (20_000, 10)] {
+    chords = in_phrases(random_piece(length, 4), phrase)
+    limits = Limits { max_offset: 4, max_drift: 1 }
+    started = Clock.monotonic()
+    tunings = choir.plan_ahead(chords, limits, choir.standard_weight)
+    elapsed = Clock.monotonic() - started
+    Console.print("{length} chords in phrases of {phrase} took {elapsed}, planned ahead")
+    check_limits(chords, tunings, limits)
+
+    pressed = tunings.count(tuned => tuned.offsets.any(offset => offset.abs() == limits.max_offset))
+    if 2 * pressed <= length { panic("the limits should press on most chords") }
+    if elapsed >= 5s { panic("planning ahead is too slow") }
   }
 }
