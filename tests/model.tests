@@ -20,7 +20,15 @@ const ratios = [
 ]
 
 // There's a weight for each number of semitones within an octave.
-data Piece { chords: List<Chord>, limits: Limits, weights: List<Weight>, hold_weight: Weight }
+data Piece {
+  chords: List<Chord>,
+  limits: Limits,
+  weights: List<Weight>,
+  hold_weight: Weight,
+  way: Way = :by_chord,
+}
+
+type Way = by_chord | ahead
 
 // Voices come and go, cross each other and hold about a third of their notes.
 fn random_chord(edit rng: random.Rng, before: [Note]) -> Chord {
@@ -52,9 +60,20 @@ fn random_piece(seed: u32, weights: [Weight]) -> Piece {
   }
 }
 
-fn Piece.plan(self) -> List<Tuning> {
-  choir.plan(@chords, @limits, (_, interval) => @weights[Int(interval.kind)], @hold_weight)
+fn Piece.plan(self) -> List<Tuning> { @plan_with((_, interval) => @weights[Int(interval.kind)], 1) }
+
+fn Piece.plan_with(
+  self,
+  weigh: readonly fn([Chord], Interval) -> Weight,
+  tolerance: choir.Limit,
+) -> List<Tuning> {
+  match @way {
+    :by_chord => choir.plan(@chords, @limits, weigh, @hold_weight, tolerance)
+    :ahead => choir.plan_ahead(@chords, @limits, weigh, @hold_weight, tolerance)
+  }
 }
+
+fn Piece.planned(take self, way: Way) -> Piece { Piece { ..self, way } }
 
 fn Piece.allows(self, offsets: [F64]) -> Bool {
   offsets.all(cents => cents.abs() <= F64(@limits.max_offset) + 1e-9)
@@ -164,7 +183,7 @@ test "voices that huge weights join are placed as well as the other weights allo
 }
 
 test "whatever the weights, a plan keeps its limits and reports what it gave up" (seed: u32) {
-  piece = random_piece(seed, [0.0, 5e-324, 1e-9, 1.0, 1e9, F64.max_value()])
+  piece = random_piece(seed, [0.0, 5e-324, 1e-9, 1.0, 1e9, F64.max_value()]).planned(each(Way.all))
   tunings = piece.plan()
   expect tunings.size == piece.chords.size
 
@@ -188,7 +207,7 @@ test "whatever the weights, a plan keeps its limits and reports what it gave up"
 }
 
 test "whatever the weights, a plan lists just the held notes that move" (seed: u32) {
-  piece = random_piece(seed, [0.0, 5e-324, 1.0, 5.0, 1e9])
+  piece = random_piece(seed, [0.0, 5e-324, 1.0, 5.0, 1e9]).planned(each(Way.all))
   tunings = piece.plan()
   for at, tuned in tunings {
     var expected = List<choir.Slide>()
@@ -235,13 +254,13 @@ test "a chord that holds nothing is tuned as if it opened the piece" (seed: u32)
 
 // The proof of `given_up` covers every callback only because of this.
 test "the callback is asked about each pair of notes exactly once" (seed: u32) {
-  piece = random_piece(seed, [0.0, 1e-9, 1.0, 1e9])
+  piece = random_piece(seed, [0.0, 1e-9, 1.0, 1e9]).planned(each(Way.all))
   var log = FakeLog.new()
   _ = with Log = edit log {
-    choir.plan(piece.chords, piece.limits, (_, interval) => {
+    piece.plan_with((_, interval) => {
       Log.line("{interval.chord} {interval.lower} {interval.upper}")
       piece.weights[Int(interval.kind)]
-    })
+    }, 1)
   }
 
   var expected = List<Text>()
@@ -255,7 +274,7 @@ test "the callback is asked about each pair of notes exactly once" (seed: u32) {
 }
 
 test "a piece is tuned alike in any key" (seed: u32, semitones: i32) {
-  piece = random_piece(seed, [0.0, 1.0, 2.0, 5.0])
+  piece = random_piece(seed, [0.0, 1.0, 2.0, 5.0]).planned(each(Way.all))
   chords = piece.chords.map(chord => Chord {
     notes: chord.notes.map(note => Note { ..note, pitch: note.pitch + semitones }),
   })
@@ -264,8 +283,153 @@ test "a piece is tuned alike in any key" (seed: u32, semitones: i32) {
 }
 
 test "the tolerance doesn't change the offsets" (seed: u32, tolerance: choir.Limit) {
-  Piece { chords, limits, .. } = random_piece(seed, [1.0])
-  usual = choir.plan(chords, limits, choir.standard_weight)
-  other = choir.plan(chords, limits, choir.standard_weight, tolerance: tolerance)
+  piece = Piece { ..random_piece(seed, [1.0]), hold_weight: 16.0, way: each(Way.all) }
+  usual = piece.plan_with(choir.standard_weight, 1)
+  other = piece.plan_with(choir.standard_weight, tolerance)
   expect other.map(tuned => tuned.offsets) == usual.map(tuned => tuned.offsets)
+}
+
+// Returns the positions of each phrase's chords.
+fn Piece.phrases(self) -> List<List<Size>> {
+  var phrases = List<List<Size>>()
+  for at, chord in @chords {
+    if chord.notes.any(note => note.is_held) {
+      phrases[phrases.size - 1].push(at)
+    } else if not chord.notes.is_empty() {
+      phrases.push([at])
+    }
+  }
+
+  phrases
+}
+
+fn Piece.phrase_cost(self, tunings: [Tuning], phrase: [Size]) -> F64 {
+  phrase.sum(at => @cost(tunings, at, tunings[at].offsets.map(F64)))
+}
+
+// A note is given by the positions of its chord, and of itself in that chord.
+type Place = (Size, Size)
+
+fn Piece.places(self, phrase: [Size]) -> List<Place> {
+  phrase.flat_map(at => List.filled_by(@chords[at].notes.size, i => (at, Size(i))))
+}
+
+// Raises some notes and lowers others, if the limits allow it.
+fn Piece.nudged(
+  self,
+  tunings: [Tuning],
+  raised: [Place],
+  lowered: [Place],
+  nudge: choir.Cents,
+) -> List<Tuning>? {
+  var moved = copy tunings
+  for (at, i) in raised { moved[at].offsets[i] += nudge }
+  for (at, i) in lowered { moved[at].offsets[i] -= nudge }
+  if moved.all(tuned => @allows(tuned.offsets.map(F64))) { moved } else { none }
+}
+
+test "planned ahead, no voice or pair of voices would do better for its phrase" (seed: u32) {
+  nudge: choir.Cents = each(1, 0.1)
+  piece = random_piece(seed, [0.0, 1.0, 2.0, 5.0]).planned(:ahead)
+  tunings = piece.plan()
+  for phrase in piece.phrases() {
+    for at in phrase {
+      // Only this chord's cost and the next one's can change. The empty choice stands for nobody.
+      near = phrase.filter(other => other == at or other == at + 1)
+      cost = piece.phrase_cost(tunings, near)
+      choices = piece.places([at]).map(place => List.filled(1, place)) + [List<Place>()]
+      for raised in choices {
+        for lowered in choices {
+          moved = piece.nudged(tunings, raised, lowered, nudge) else continue
+          expect piece.phrase_cost(moved, near) >= cost - 1e-6
+        }
+      }
+    }
+  }
+}
+
+// Returns the sets of notes that a phrase's weighted intervals and holds join together.
+fn Piece.joined(self, phrase: [Size]) -> List<List<Place>> {
+  var sets = List<List<Place>>()
+  for at in phrase {
+    for group in @groups(at) {
+      held = group.map(i => @chords[at].notes[i]).filter(note => note.is_held)
+      sources = held.map(
+        note => (
+          Size(at - 1),
+          Size(
+            @chords[at - 1].notes.find_where(sung => { sung.voice == note.voice })
+              else panic("a held note was sung")
+          ),
+        )
+      )
+
+      tied = sets.filter(set => @hold_weight > 0.0 and sources.any(source => set.has(source)))
+      sets.retain(set => not tied.has(set))
+      sets.push(tied.flat_map(set => set) + group.map(i => (at, Size(i))))
+    }
+  }
+
+  sets
+}
+
+fn squared_offsets(tunings: [Tuning]) -> F64 {
+  tunings.sum(tuned => tuned.offsets.sum(offset => F64(offset).powi(2)))
+}
+
+// Moving a whole set costs nothing, whatever the weights.
+test "planned ahead, no tuning that's as cheap is nearer to equal temperament" (seed: u32) {
+  piece = random_piece(seed, each([0.0, 0.0, 1.0, 2.0, 5.0], [0.0, 0.0, 5e-324, 1.0, 1e9]))
+    .planned(:ahead)
+  tunings = piece.plan()
+  for phrase in piece.phrases() {
+    sets = piece.joined(phrase) + [List<Place>()]
+    for raised in sets {
+      for lowered in sets {
+        moved = piece.nudged(tunings, raised, lowered, 0.1) else continue
+        expect squared_offsets(moved) >= squared_offsets(tunings) - 1e-6
+      }
+    }
+  }
+}
+
+// Rounding puts each miss out by up to 0.02 cents, and the package's table of intervals by 0.005 in
+// each plan. So the root of the cost is out by at most 0.03 times the root of the weights' total.
+test "no phrase costs more planned ahead than chord by chord, apart from rounding" (seed: u32) {
+  piece = random_piece(seed, each([0.0, 1.0, 2.0, 5.0, 100.0], [0.0, 1e-9, 1e-4, 1.0, 1e9]))
+  (by_chord, ahead) = (piece.plan(), piece.planned(:ahead).plan())
+  for phrase in piece.phrases() {
+    weight = phrase.sum(at => {
+      piece.pairs(at, ahead[at].offsets.map(F64)).sum(pair => pair.weight)
+        + piece.hold_weight * F64(piece.chords[at].notes.count(note => note.is_held))
+    })
+
+    expect piece.phrase_cost(ahead, phrase).sqrt()
+      <= piece.phrase_cost(by_chord, phrase).sqrt() + 0.03 * weight.sqrt()
+  }
+}
+
+test "a phrase is tuned exactly the same alone, however much its neighbors weigh" (seed: u32) {
+  piece = random_piece(seed, [0.0, 1.0, 2.0, 5.0]).planned(each(Way.all))
+  outside = each(1.0, 1e300)
+  for phrase in piece.phrases() {
+    whole = piece.plan_with((_, interval) => {
+      piece.weights[Int(interval.kind)] * if phrase.has(interval.chord) { 1.0 } else { outside }
+    }, 1)
+
+    alone = Piece { ..piece, chords: phrase.map(at => piece.chords[at]) }.plan()
+    expect phrase.map(at => unplaced(whole[at])) == alone.map(unplaced)
+  }
+}
+
+test "a phrase of one chord is tuned alike in both ways, to within rounding" (seed: u32) {
+  piece = random_piece(seed, each([0.0, 1.0, 2.0, 5.0], [0.0, 5e-324, 1.0, 1e9]))
+  chords = piece.chords.map(chord => Chord {
+    notes: chord.notes.map(note => Note { ..note, is_held: false }),
+  })
+
+  by_chord = Piece { ..piece, chords }.plan()
+  for at, tuned in Piece { ..piece, chords, way: :ahead }.plan() {
+    for i, offset in tuned.offsets { expect (offset - by_chord[at].offsets[i]).abs() <= 0.01 }
+  }
 }
