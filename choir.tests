@@ -292,7 +292,8 @@ test "any notes, limits and weights get a plan" (
 ) {
   chords = tied(rows.map(row => copy row[..]))
   tunings = plan(chords, limits, (_, interval) => weights[Int(interval.kind)], hold_weight)
-  expect tunings.size == rows.size
+  ahead = plan_ahead(chords, limits, (_, interval) => weights[Int(interval.kind)], hold_weight)
+  expect tunings.size == rows.size and ahead.size == rows.size
 }
 
 // Each voice's exact offset is halfway between two hundredths here, and so may their mean be.

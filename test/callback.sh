@@ -10,7 +10,7 @@ stet new "$work/app" tool empty
 cd "$work/app"
 stet add "$package" music/choir
 
-# Checks a program whose callback runs one statement. `plan` is given a copy of the song, since
+# Checks a program whose callback runs one statement. The planner is given a copy of the song, since
 # the compiler would otherwise refuse an edit to it for another reason, even without `readonly`.
 check() {
   cat > src/main.stet <<END
@@ -26,7 +26,7 @@ fn main() {
   var score = Score { song }
   given = copy song
   _ = with Editor = edit score {
-    choir.plan(given, Limits { max_offset: 30, max_drift: 10 }, (chords, interval) => {
+    choir.$planner(given, Limits { max_offset: 30, max_drift: 10 }, (chords, interval) => {
       $1
       1.0
     })
@@ -42,16 +42,18 @@ fail() {
   exit 1
 }
 
-accepted() { check "$1" || fail "A callback should be able to run: $1"; }
+accepted() { check "$1" || fail "$planner's callback should be able to run: $1"; }
 
 # A refusal only counts if its error has the expected words.
 refused() {
-  if check "$1"; then fail "A callback shouldn't be able to run: $1"; fi
+  if check "$1"; then fail "$planner's callback shouldn't be able to run: $1"; fi
   grep -q "error: $2" "$work/report" || fail "This was refused for the wrong reason: $1"
 }
 
-accepted 'Log.line("{chords[interval.chord].notes[0].pitch} {song[0].notes[0].pitch}")'
-refused 'chords[0].notes[0].pitch += 1' 'immutable'
-refused 'song[0].notes[0].pitch += 1' '.*readonly'
-refused 'Editor.transpose()' '.*readonly'
-refused 'io.save("song.txt", "") catch _ {}' '.*readonly'
+for planner in plan plan_ahead; do
+  accepted 'Log.line("{chords[interval.chord].notes[0].pitch} {song[0].notes[0].pitch}")'
+  refused 'chords[0].notes[0].pitch += 1' 'immutable'
+  refused 'song[0].notes[0].pitch += 1' '.*readonly'
+  refused 'Editor.transpose()' '.*readonly'
+  refused 'io.save("song.txt", "") catch _ {}' '.*readonly'
+done

@@ -1,7 +1,23 @@
 // Plans pieces that are made to strain the search's floats, with huge limits or uneven weights.
 
-import choir { Cents, Chord, Limits, Note, Weight }
+import choir { Cents, Chord, Interval, Limits, Note, Tuning, Weight }
 import random
+import ./notation { chord }
+
+// A test that calls this runs with both ways of planning.
+fn plan_either_way(
+  chords: [Chord],
+  limits: Limits,
+  weigh: readonly fn([Chord], Interval) -> Weight,
+  hold_weight: Weight = 16.0,
+  tolerance: choir.Limit = 1,
+) -> List<Tuning> {
+  if each(false, true) {
+    choir.plan_ahead(chords, limits, weigh, hold_weight, tolerance)
+  } else {
+    choir.plan(chords, limits, weigh, hold_weight, tolerance)
+  }
+}
 
 // The voices take turns to stand apart, and each then holds that note into the next chord.
 fn relay(edit rng: random.Rng, voices: Size, length: Size) -> List<Chord> {
@@ -29,7 +45,7 @@ test "however far the voices are pushed apart, a plan keeps its limits" (seed: u
   max_drift = Cents(rng.below(3))
   chords = relay(edit rng, voices, 90)
 
-  tunings = choir.plan(chords, Limits { max_offset, max_drift }, (_, interval) => {
+  tunings = plan_either_way(chords, Limits { max_offset, max_drift }, (_, interval) => {
     apart = interval.chord % voices
     if interval.lower == apart or interval.upper == apart { 0.0 } else { 1.0 }
   })
@@ -79,7 +95,7 @@ test "a huge choir's first chord is centered, even with a huge weight on octaves
     Note { voice: "{i}", pitch: 36 + 12 * (i % 4) + [0, 4, 7][i % 3] }
   })
 
-  tunings = choir.plan(
+  tunings = plan_either_way(
     [Chord { notes }],
     Limits { max_offset: 50, max_drift: 50 },
     (_, interval) => {
@@ -88,4 +104,33 @@ test "a huge choir's first chord is centered, even with a huge weight on octaves
   )
 
   expect tunings[0].drift == 0
+}
+
+// Each duet's upper note is held as the next one's lower note, so each is a fifth's 1.96 sharper.
+test "a thousand chords stay pure and centered, however light or heavy their weights" {
+  chords = List.filled_by(1000, at => {
+    (lower, upper) = (7 * at, 7 * at + 7)
+    held = if at == 0 { "{lower}" } else { "{lower}~" }
+    chord(if at % 2 == 0 { "{held} {upper}" } else { "{upper} {held}" })
+  })
+
+  first_weight = each(1.0, 1e300)
+  tunings = choir.plan_ahead(
+    chords,
+    Limits { max_offset: 2000, max_drift: 2000 },
+    (_, interval) => if interval.chord == 0 { first_weight } else { 1.0 },
+    hold_weight: each(5e-324, 16.0, F64.max_value()),
+    tolerance: 0,
+  )
+
+  expect tunings.all(tuned => tuned.given_up.is_empty() and tuned.slides.is_empty())
+  expect tunings[0].offsets == [-980, -978.04] and tunings[999].offsets == [980, 978.04]
+}
+
+test "a duet that holds its interval doesn't move, even where each offset is a tie to round" {
+  upper = 60 + each(0..12)
+  chords = [chord("60 {upper}")] + List.filled(500, chord("60~ {upper}~"))
+  limits = Limits { max_offset: 30, max_drift: each(0, 10) }
+  tunings = choir.plan_ahead(chords, limits, (_, _) => 1.0, each(0.0, 16.0), tolerance: 0)
+  expect tunings.all(tuned => tuned.drift == 0 and tuned.slides.is_empty())
 }
