@@ -9,11 +9,11 @@ pub module
 import ./cost { Anchor }
 import ./intervals
 import ./limits as bounds
-import ./phrase_cost { Demand }
+import ./phrase_cost { Demand, are_well_formed }
 import ./phrases
 import ./score { Tie }
 import ./slides { slides_of }
-import ./tuning { Wish, rests_keep_drift, settle, tune }
+import ./tuning { Wish, report_slides, rests_keep_drift, settle, tune }
 
 pub type Cents = intervals.Cents
 pub type IntervalClass = intervals.IntervalClass
@@ -54,6 +54,7 @@ pub fn plan(
   }
 
   claim if succeeds { rests_keep_drift(result) }
+  claim if succeeds { report_slides(result, progression, tolerance) }
   claim if succeeds {
     every at, tuned in result { tuned.reports_losses(progression, at, weigh, tolerance) }
   }
@@ -71,6 +72,8 @@ pub fn plan(
 
   var tunings = List<Tuning>()
   for at, chord in progression {
+    invariant every tuned in tunings { bounds.are_within_reach(tuned.offsets) }
+
     wishes = wishes_in(progression, at, weigh)
     ties = score.ties_in(progression, at)
     before: [Cents] = if at == 0 { [] } else { tunings[at - 1].offsets }
@@ -78,7 +81,12 @@ pub fn plan(
     drift = starting_drift(chord, ties, tunings)
     var tuned = tune(chord.notes.size, wishes, holds, drift, limits, tolerance)
     tuned.slides = slides_of(ties, before, tuned.offsets, tolerance)
+    proof slides.ties_give_slides(
+      tuned.slides, ties, progression, at, before, tuned.offsets, tolerance,
+    )
     prove if score.is_struck_afresh(chord) { holds.is_empty() and drift == 0 }
+    prove if score.is_struck_afresh(chord) { tuned.slides.is_empty() }
+    prove tuned.ignores_the_past(progression, at, limits, weigh, tolerance)
     prove tuned.reports_losses(progression, at, weigh, tolerance)
     tunings.push(tuned)
   }
@@ -98,24 +106,40 @@ pub fn plan_ahead(
   hold_weight: Weight = 16.0,
   tolerance: Limit = 1,
 ) -> List<Tuning> fails InvalidNote {
+  claim succeeds == score.is_singable(progression)
+  claim if fails InvalidNote(refusal) { refusal.is_first_in(progression) }
+  claim if succeeds {
+    result.size == progression.size
+      and every at, chord in progression { result[at].is_sound(chord.notes.size, limits) }
+  }
+
+  claim if succeeds { rests_keep_drift(result) }
+  claim if succeeds { report_slides(result, progression, tolerance) }
+  claim if succeeds {
+    every at, tuned in result { tuned.reports_losses(progression, at, weigh, tolerance) }
+  }
+
+  claim never panics except [bounds.nearest]
+  claim terminates
+
   score.check_singable(progression)
 
   wishes = List.filled_by(progression.size, at => wishes_in(progression, at, weigh))
-  demands = List.filled_by(progression.size, at => Demand {
-    voices: progression[at].notes.size,
-    stretches: wishes[at].map(wish => wish.stretch()),
-    ties: score.ties_in(progression, at),
-  })
-
-  proposals = phrases.propose(demands, limits, hold_weight)
+  proposals = phrases.propose(demands_of(progression, wishes), limits, hold_weight)
 
   var tunings = List<Tuning>()
   for at, chord in progression {
-    ties = demands[at].ties
+    invariant every tuned in tunings { bounds.are_within_reach(tuned.offsets) }
+
+    ties = score.ties_in(progression, at)
     before: [Cents] = if at == 0 { [] } else { tunings[at - 1].offsets }
     drift = starting_drift(chord, ties, tunings)
     var tuned = settle(proposals[at], wishes[at], drift, limits, tolerance)
     tuned.slides = slides_of(ties, before, tuned.offsets, tolerance)
+    proof slides.ties_give_slides(
+      tuned.slides, ties, progression, at, before, tuned.offsets, tolerance,
+    )
+    prove tuned.reports_losses(progression, at, weigh, tolerance)
     tunings.push(tuned)
   }
 
@@ -141,8 +165,28 @@ fn wishes_in(
   at: Size,
   weigh: readonly fn([Chord], Interval) -> Weight,
 ) -> List<Wish> {
+  require at < progression.size
+  claim every wish in result { wish.interval.is_among(progression[at].notes) }
+
   score.intervals_in(progression, at)
     .map(interval => Wish { interval, weight: weigh(progression, interval) })
+}
+
+fn demands_of(progression: [Chord], wishes: [List<Wish>]) -> List<Demand> {
+  proved require score.is_singable(progression) and wishes.size == progression.size
+  proved require every at, chord in progression {
+    every wish in wishes[at] { wish.interval.is_among(chord.notes) }
+  }
+
+  claim result.size == progression.size and are_well_formed(result)
+  claim every at, chord in progression { result[at].voices == chord.notes.size }
+  claim never panics
+
+  List.filled_by(progression.size, at => Demand {
+    voices: progression[at].notes.size,
+    stretches: wishes[at].map(wish => wish.stretch()),
+    ties: score.ties_in(progression, at),
+  })
 }
 
 // With nothing held, the choir returns to pitch. A rest only passes the drift on.

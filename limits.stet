@@ -11,6 +11,10 @@ pub data Limits { max_offset: Limit, max_drift: Limit }
 // offsets with each chord, and would soon outgrow both the search's floats and `Cents`.
 pub const furthest_offset: Limit = 1_000_000_000
 
+pub spec fn are_within_reach(offsets: [Cents]) -> Bool {
+  every offset in offsets { offset.units.abs() <= furthest_offset.units }
+}
+
 // Returns the limits that a search works within.
 internal fn Limits.reach(self) -> Limits {
   Limits { ..self, max_offset: min(@max_offset, furthest_offset) }

@@ -13,15 +13,30 @@ import ./wide { Wide }
 // What's asked of one chord. Its stretches and ties go by positions in their own chords.
 pub data Demand { voices: Size, stretches: List<Stretch>, ties: List<Tie> }
 
+// Whether each demand names only its own chord's voices, and holds only those of the chord before.
+pub spec fn are_well_formed(demands: [Demand]) -> Bool {
+  every at, demand in demands {
+    (every stretch in demand.stretches {
+      stretch.lower < demand.voices and stretch.upper < demand.voices
+    })
+      and every tie in demand.ties {
+        at > 0 and tie.note < demand.voices and tie.from < demands[at - 1].voices
+      }
+  }
+}
+
 // A chord's offsets are at the places `first..total`, and their total is at `total`.
 pub data Span { first: Size, total: Size }
 
-// A held note is a stretch of 0 cents between its places in two chords.
+// A held note is a stretch of 0 cents between its places in two chords. `tie_breaks` has the
+// weight that draws each place to 0, which is none for a total.
 pub type PhraseCost {
   pub readonly places: Size,
   pub readonly spans: List<Span>,
   stretches: List<Stretch>,
+  tie_breaks: List<F64>,
 }
+  claim @tie_breaks.size == @places
   claim every span in @spans { span.first <= span.total < @places }
   claim every stretch in @stretches { stretch.lower < @places and stretch.upper < @places }
 
@@ -31,21 +46,34 @@ pub type PhraseCost {
 const tie_break = 1e-19
 
 pub fn PhraseCost.new(demands: [Demand], hold_weight: Weight) -> PhraseCost {
-  var spans = List<Span>(), places = Size(0)
+  proved require are_well_formed(demands)
+  claim result.spans.size == demands.size
+  claim every at, span in result.spans { span.total - span.first == demands[at].voices }
+
+  var spans = List<Span>(), tie_breaks = List<F64>()
   var stretches = List<Stretch>(), holds = List<Stretch>()
   for at, demand in demands {
+    invariant spans.size == at and every i, span in spans {
+      span.total - span.first == demands[i].voices and span.total < tie_breaks.size
+    }
+
+    invariant every stretch in stretches { max(stretch.lower, stretch.upper) < tie_breaks.size }
+    invariant every hold in holds { max(hold.lower, hold.upper) < tie_breaks.size }
+
+    first = tie_breaks.size
+    tie_breaks.grow_by(demand.voices, tie_break)
+    spans.push(Span { first, total: tie_breaks.size })
+    tie_breaks.push(0.0)
+
     for stretch in demand.stretches {
-      (lower, upper) = (places + stretch.lower, places + stretch.upper)
+      (lower, upper) = (first + stretch.lower, first + stretch.upper)
       stretches.push(Stretch { ..stretch, lower, upper })
     }
 
     for tie in demand.ties {
-      (lower, upper) = (spans[at - 1].first + tie.from, places + tie.note)
+      (lower, upper) = (spans[at - 1].first + tie.from, first + tie.note)
       holds.push(Stretch { lower, upper, cents: 0.0, weight: hold_weight })
     }
-
-    spans.push(Span { first: places, total: places + demand.voices })
-    places += demand.voices + 1
   }
 
   wanted = stretches.filter(stretch => stretch.weight > 0.0)
@@ -53,7 +81,7 @@ pub fn PhraseCost.new(demands: [Demand], hold_weight: Weight) -> PhraseCost {
   scale = Scale(wanted.map(stretch => stretch.weight), kept.map(hold => hold.weight))
   scaled =
     (wanted + kept).map(stretch => Stretch { ..stretch, weight: scale.count(stretch.weight) })
-  PhraseCost { places, spans, stretches: scaled }
+  PhraseCost { places: tie_breaks.size, spans, stretches: scaled, tie_breaks }
 }
 
 // Returns half of how fast the cost falls as each voice goes sharp. A total's place has 0.
@@ -62,11 +90,7 @@ pub fn PhraseCost.downhill(self, cents: [F64]) -> List<Wide> {
   claim result.size == @places
   claim never panics
 
-  var pulls = List.filled(@places, Wide(0.0))
-  for span in @spans {
-    for voice in span.first..span.total { pulls[voice] = Wide(-tie_break * cents[voice]) }
-  }
-
+  var pulls = List.filled_by(@places, place => Wide(-@tie_breaks[place] * cents[place]))
   for Stretch { lower, upper, cents: wanted, weight } in @stretches {
     pull = Wide(cents[upper]).minus(Wide(cents[lower])).minus(Wide(wanted)).times(Wide(weight))
     pulls[lower] = pulls[lower].plus(pull)
@@ -88,11 +112,9 @@ pub fn PhraseCost.curvature(self) -> Skyline {
     matrix.add(lower, upper, -weight)
   }
 
+  for place, weight in @tie_breaks { matrix.add(place, place, weight) }
   for span in @spans {
-    for voice in span.first..span.total {
-      matrix.add(voice, voice, tie_break)
-      matrix.add(span.total, voice, 1.0)
-    }
+    for voice in span.first..span.total { matrix.add(span.total, voice, 1.0) }
   }
 
   matrix

@@ -27,6 +27,11 @@ const negligible_cents = 1e-9
 
 // Returns the offsets of each chord.
 pub fn cheapest(cost: PhraseCost, max_offset: F64, max_drift: F64) -> List<List<F64>> {
+  claim result.size == cost.spans.size
+  claim every at, span in cost.spans { result[at].size == span.total - span.first }
+  claim never panics
+  claim terminates
+
   var limits = List.filled(cost.places, max_offset)
   for span in cost.spans {
     limits[span.total] = max_drift * F64(span.total - span.first)
@@ -38,14 +43,26 @@ pub fn cheapest(cost: PhraseCost, max_offset: F64, max_drift: F64) -> List<List<
 
 // Each round pins places until a whole step fits, and then lets go of those that pull back inside.
 fn descend(cost: PhraseCost, limits: [F64]) -> List<F64> {
+  proved require limits.size == cost.places
+  claim result.size == cost.places
+  claim never panics
+  claim terminates
+
   curvature = cost.curvature()
   var cents = List.filled(cost.places, 0.0), pins = List.filled(cost.places, Pin.free)
   var batch = Size(1), max_batch = cost.spans.size
   var settled = Set<List<Pin>>(), is_wary = false
   loop {
+    invariant pins.size == cost.places and cents.size == cost.places
+    decreases (
+      if is_wary { 0 } else { 1 },
+      unsettled(settled, [], cost.places),
+      pins.count(pin => pin == :free),
+    )
+
     step = newton_step(cost, copy curvature, cents, pins)
     stops = cost.spans.filter_map(span => first_stop(span, cents, step.moves, limits))
-    advance(edit cents, edit pins, step.moves, earliest(stops, batch))
+    advance(edit cents, edit pins, step.moves, stops, batch)
 
     // One pin can take the strain off hundreds of chords, so each round starts with small batches.
     if not stops.is_empty() {
@@ -60,7 +77,9 @@ fn descend(cost: PhraseCost, limits: [F64]) -> List<F64> {
       (is_wary, max_batch, settled) = (true, 1, Set<List<Pin>>())
     }
 
+    spec before = settled
     settled.add(pins)
+    proof settling_leaves_fewer(before, settled, pins, [], cost.places)
     (batch, max_batch) = (1, max(max_batch * 3 / 4, 1))
 
     pulled = pulled_inward(step.pushes, pins)
@@ -76,19 +95,32 @@ fn pulled_inward(pushes: [F64], pins: [Pin]) -> List<Int> {
   places.filter(place => outward[place] < 0.0).sorted_by(place => outward[place])
 }
 
-// Returns the first few stops in order, and any that tie with the last of those.
-fn earliest(stops: [Stop], count: Size) -> List<Stop> {
-  var sorted = stops.sorted_by(stop => stop.fraction)
-  var end = min(count, sorted.size)
-  while end < sorted.size and sorted[end].fraction == sorted[end - 1].fraction { end += 1 }
-  sorted.truncate(end)
-  sorted
-}
+// Takes the first `batch` chords that would stop to their limits, along with any that tie with
+// those, and pins them there. The other chords go as far as the last of them.
+fn advance(edit cents: [F64], edit pins: [Pin], moves: [F64], stops: [Stop], batch: Size) {
+  proved require cents.size == moves.size and pins.size == moves.size
+  proved require every stop in stops {
+    stop.span.first <= stop.place <= stop.span.total < moves.size and pins[stop.place] == :free
+  }
 
-// Takes each stop's chord to its limit, and pins it there. The others go as far as the last stop.
-fn advance(edit cents: [F64], edit pins: [Pin], moves: [F64], stops: [Stop]) {
-  var fractions = List.filled(moves.size, stops.last()?.fraction else 1.0)
-  for Stop { span, place, fraction } in stops {
+  claim if not stops.is_empty() {
+    pins.count(pin => pin == :free) < (old pins).count(pin => pin == :free)
+  }
+
+  claim never panics
+
+  sorted = stops.sorted_by(stop => stop.fraction)
+  reach = sorted.first_items(batch).last()?.fraction else 1.0
+  var fractions = List.filled(moves.size, reach)
+  for i, Stop { span, place, fraction } in sorted {
+    invariant pins.size == moves.size and fractions.size == moves.size
+    invariant if i == 0 {
+      pins == old pins
+    } else {
+      pins.count(pin => pin == :free) < (old pins).count(pin => pin == :free)
+    }
+
+    if i > 0 and fraction > reach { break }
     fractions[span.first..span.total + 1].fill(fraction)
     pins[place] = if moves[place] > 0.0 { :sharp } else { :flat }
   }
@@ -98,6 +130,12 @@ fn advance(edit cents: [F64], edit pins: [Pin], moves: [F64], stops: [Stop]) {
 
 // Returns the step to the lowest cost that the pins allow, ignoring the other limits.
 fn newton_step(cost: PhraseCost, take equations: Skyline, cents: [F64], pins: [Pin]) -> Step {
+  proved require equations.rows.size == cost.places
+  proved require cents.size == cost.places and pins.size == cost.places
+  claim result.moves.size == cost.places and result.pushes.size == cost.places
+  claim every place, pin in pins { pin == :free or result.moves[place] == 0.0 }
+  claim never panics
+
   for span in cost.spans {
     for voice in span.first..span.total {
       if pins[voice] != :free { equations.add(voice, voice, stiff) }
@@ -120,9 +158,18 @@ fn newton_step(cost: PhraseCost, take equations: Skyline, cents: [F64], pins: [P
 
 // Finds the place in one chord that the moves would take past its limit first.
 fn first_stop(span: Span, cents: [F64], moves: [F64], limits: [F64]) -> Stop? {
+  proved require span.first <= span.total < cents.size
+  proved require moves.size == cents.size and limits.size == cents.size
+  claim if result is some(stop) {
+    stop.span == span and span.first <= stop.place <= span.total and moves[stop.place] != 0.0
+  }
+
+  claim never panics
+
   var first: Stop? = none
   for place in span.first..=span.total {
     move = moves[place]
+    if move == 0.0 { continue }
 
     // The place may be just outside already, and the search mustn't go backward.
     room = max(limits[place] - if move > 0.0 { cents[place] } else { -cents[place] }, 0.0)

@@ -2,20 +2,84 @@
 
 import ./intervals { Weight }
 import ./limits { Limits }
-import ./phrase_cost { Demand, PhraseCost }
+import ./phrase_cost { Demand, PhraseCost, are_well_formed }
 import ./phrase_search
 
-// Returns unrounded offsets for each chord. A rest comes out as a phrase with no notes, since it
-// holds nothing and nothing can be held from it.
+// Whether the chords `first..end` are a phrase. A rest counts as one with no notes, since it holds
+// nothing and nothing can be held from it.
+spec fn is_phrase(demands: [Demand], first: Int, end: Int) -> Bool {
+  0 <= first < end <= demands.size
+    and demands[first].ties.is_empty()
+    and (every at in first + 1..end { not demands[at].ties.is_empty() })
+    and (end == demands.size or demands[end].ties.is_empty())
+}
+
+// Whether these offsets are what a search finds when it's shown nothing but the chords
+// `first..end`.
+spec fn are_found_alone(
+  offsets: [List<F64>],
+  demands: [Demand],
+  first: Int,
+  end: Int,
+  limits: Limits,
+  hold_weight: Weight,
+) -> Bool {
+  opaque
+  0 <= first <= end <= demands.size
+    and are_well_formed(demands[first..end])
+    and search(demands[first..end], limits, hold_weight) returns _
+    and identical(offsets, search(demands[first..end], limits, hold_weight)[..])
+}
+
+// Returns unrounded offsets for each chord.
 pub fn propose(demands: [Demand], limits: Limits, hold_weight: Weight) -> List<List<F64>> {
-  (max_offset, max_drift) = (F64(limits.reach().max_offset), F64(limits.max_drift))
+  proved require are_well_formed(demands)
+  claim result.size == demands.size
+  claim every at, offsets in result { offsets.size == demands[at].voices }
+  claim every first: Int {
+    every end: Int {
+      if is_phrase(demands, first, end) {
+        are_found_alone(result[first..end], demands, first, end, limits, hold_weight)
+      }
+    }
+  }
+
+  claim never panics
+  claim terminates
+
   var proposals = List<List<F64>>()
   for last in 0..demands.size {
+    invariant proposals.size <= last
+    invariant proposals.size == demands.size or demands[proposals.size].ties.is_empty()
+    invariant every at in proposals.size + 1..=last {
+      at < demands.size and not demands[at].ties.is_empty()
+    }
+
+    invariant every first: Int {
+      every end: Int {
+        if is_phrase(demands, first, end) and first < proposals.size {
+          end <= proposals.size
+            and are_found_alone(proposals[first..end], demands, first, end, limits, hold_weight)
+        }
+      }
+    }
+
     goes_on = last + 1 < demands.size and not demands[last + 1].ties.is_empty()
     if goes_on { continue }
-    cost = PhraseCost(demands[proposals.size..last + 1], hold_weight)
-    proposals.append(phrase_search.cheapest(cost, max_offset, max_drift))
+    proposals.append(search(demands[proposals.size..last + 1], limits, hold_weight))
   }
 
   proposals
+}
+
+fn search(phrase: [Demand], limits: Limits, hold_weight: Weight) -> List<List<F64>> {
+  proved require are_well_formed(phrase)
+  claim result.size == phrase.size
+  claim every at, offsets in result { offsets.size == phrase[at].voices }
+  claim never panics
+  claim terminates
+
+  reach = limits.reach()
+  cost = PhraseCost(phrase, hold_weight)
+  phrase_search.cheapest(cost, F64(reach.max_offset), F64(reach.max_drift))
 }

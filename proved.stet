@@ -1,10 +1,10 @@
-// This file is only here for its proofs. A claim on `plan` is proved just for the callbacks that
+// This file is only here for its proofs. A claim on a planner is proved just for the callbacks that
 // the package passes it, so this passes one that stands for any that a user might write.
 
 import ./choir { Chord, Interval, InvalidNote, Limit, Limits, Tuning, Weight }
 import ./limits as bounds
 import ./score { is_singable, is_struck_afresh }
-import ./tuning { rests_keep_drift }
+import ./tuning { report_slides, rests_keep_drift }
 
 // Nothing provides this port, so a proof has to allow for any weight in answer to any call.
 pub port Weights {
@@ -25,13 +25,14 @@ pub fn plan_with_any_callback(
   }
 
   claim if succeeds { rests_keep_drift(result) }
+  claim if succeeds { report_slides(result, progression, tolerance) }
   claim never panics except [bounds.nearest]
   claim terminates
 
   choir.plan(progression, limits, Weights.weigh, hold_weight, tolerance)
 }
 
-// A claim can't ask a port again what it answered, so here the weights come from a table. `plan`
+// A claim can't ask a port again what it answered, so here the weights come from a table. A planner
 // asks about each interval once, so whatever a callback answers, some table has the same answers.
 pub fn plan_with_any_weights(
   progression: [Chord],
@@ -99,6 +100,50 @@ pub fn plan_later_and_opening(
     tolerance,
   )
   (later, opening)
+}
+
+pub fn plan_ahead_with_any_callback(
+  progression: [Chord],
+  limits: Limits,
+  hold_weight: Weight,
+  tolerance: Limit,
+) -> List<Tuning> fails InvalidNote {
+  claim succeeds == is_singable(progression)
+  claim if fails InvalidNote(refusal) { refusal.is_first_in(progression) }
+  claim if succeeds {
+    result.size == progression.size
+      and every at, chord in progression { result[at].is_sound(chord.notes.size, limits) }
+  }
+
+  claim if succeeds { rests_keep_drift(result) }
+  claim if succeeds { report_slides(result, progression, tolerance) }
+  claim never panics except [bounds.nearest]
+  claim terminates
+
+  choir.plan_ahead(progression, limits, Weights.weigh, hold_weight, tolerance)
+}
+
+pub fn plan_ahead_with_any_weights(
+  progression: [Chord],
+  limits: Limits,
+  weights: Map<Interval, Weight>,
+  hold_weight: Weight,
+  tolerance: Limit,
+) -> List<Tuning> fails InvalidNote {
+  claim succeeds == is_singable(progression)
+  claim if succeeds {
+    result.size == progression.size and every at, tuned in result {
+      tuned.reports_losses(progression, at, (_, interval) => look_up(weights, interval), tolerance)
+    }
+  }
+
+  choir.plan_ahead(
+    progression,
+    limits,
+    (_, interval) => look_up(weights, interval),
+    hold_weight,
+    tolerance,
+  )
 }
 
 fn look_up(weights: Map<Interval, Weight>, interval: Interval) -> Weight {

@@ -121,7 +121,9 @@ pub spec fn lists_ties(ties: [Tie], progression: [Chord], at: Int) -> Bool {
       at > 0
         and tie.note < notes.size
         and tie.from < progression[at - 1].notes.size
-        and progression[at - 1].notes[tie.from].voice == notes[tie.note].voice
+        and every position, sung in progression[at - 1].notes {
+          (sung.voice == notes[tie.note].voice) == (position == tie.from)
+        }
     }
 }
 

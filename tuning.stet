@@ -4,10 +4,10 @@ part proofs/tuning
 
 import ./cost { Anchor, Cost, Stretch }
 import ./intervals { Cents, Weight }
-import ./limits { Limit, Limits, drift_of }
+import ./limits { Limit, Limits, are_within_reach, drift_of }
 import ./score { Chord, Interval, intervals_in, is_struck_afresh }
 import ./search
-import ./slides { Slide }
+import ./slides { Slide, lists_slides }
 
 // `offsets` has each note's distance from equal temperament, in the order of the chord's notes.
 // `drift` is their mean. Sharp is positive. `given_up` has the intervals that were wanted pure and
@@ -91,6 +91,14 @@ pub spec fn rests_keep_drift(tunings: [Tuning]) -> Bool {
   }
 }
 
+// Whether each chord lists just its held notes that move by more than the tolerance.
+pub spec fn report_slides(tunings: [Tuning], progression: [Chord], tolerance: Limit) -> Bool {
+  every at, tuned in tunings {
+    before: [Cents] = if at == 0 { [] } else { tunings[at - 1].offsets }
+    lists_slides(tuned.slides, progression, at, before, tuned.offsets, tolerance)
+  }
+}
+
 // Whether the chord at index `at`, if it's struck afresh, is tuned from its own wishes alone.
 // `returns _` says that a call doesn't panic, which `tuned_alike` needs to know.
 pub spec fn Tuning.ignores_the_past(
@@ -130,6 +138,7 @@ pub fn tune(
   proved require every hold in holds { hold.voice < voices }
   claim if drift.units.abs() <= limits.max_drift.units { result.is_sound(voices, limits) }
   claim if voices == 0 { result.drift == drift }
+  claim are_within_reach(result.offsets) and result.slides.is_empty()
   claim if wishes.all_distinct(wish => wish.interval) {
     lists_losses(
       result.given_up,
@@ -164,6 +173,7 @@ pub fn settle(
 
   claim if drift.units.abs() <= limits.max_drift.units { result.is_sound(proposed.size, limits) }
   claim if proposed.is_empty() { result.drift == drift }
+  claim are_within_reach(result.offsets) and result.slides.is_empty()
   claim if wishes.all_distinct(wish => wish.interval) {
     lists_losses(
       result.given_up,
