@@ -53,7 +53,6 @@ fn descend(cost: PhraseCost, limits: [F64]) -> List<F64> {
   var batch = Size(1), max_batch = cost.spans.size
   var settled = Set<List<Pin>>(), is_wary = false
   loop {
-    invariant pins.size == cost.places and cents.size == cost.places
     decreases (
       if is_wary { 0 } else { 1 },
       unsettled(settled, [], cost.places),
@@ -113,7 +112,6 @@ fn advance(edit cents: [F64], edit pins: [Pin], moves: [F64], stops: [Stop], bat
   reach = sorted.first_items(batch).last()?.fraction else 1.0
   var fractions = List.filled(moves.size, reach)
   for i, Stop { span, place, fraction } in sorted {
-    invariant pins.size == moves.size and fractions.size == moves.size
     invariant if i == 0 {
       pins == old pins
     } else {

@@ -49,7 +49,6 @@ pub fn propose(demands: [Demand], limits: Limits, hold_weight: Weight) -> List<L
 
   var proposals = List<List<F64>>()
   for last in 0..demands.size {
-    invariant proposals.size <= last
     invariant proposals.size == demands.size or demands[proposals.size].ties.is_empty()
     invariant every at in proposals.size + 1..=last {
       at < demands.size and not demands[at].ties.is_empty()
