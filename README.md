@@ -1,5 +1,5 @@
 # choir
-A Stet package that plans just intonation for an unaccompanied choir. Give it a chord progression, and it gives each voice in each chord an offset in cents from equal temperament. It balances pure thirds, fifths and sevenths against keeping held notes still, and never lets the choir drift further than you allow.
+A Stet package that plans just intonation for an unaccompanied choir. Give it a chord progression, and it gives each voice in each chord an offset in cents from equal temperament. It balances pure thirds, fifths and sevenths against keeping held notes still, and never lets the choir drift further than you allow. It can plan chord by chord, or a whole phrase ahead.
 
 Add it to a program with `stet add PATH/TO/THIS/FOLDER music/choir`.
 
@@ -36,7 +36,7 @@ fn main() {
 demo/main.stet is a longer example, in which the choir meets its bound. Build it with `stet build demo/main.stet -o tmp/demo`, and run tmp/demo.
 
 ## The calls
-`plan(progression, limits, weigh, hold_weight = 16.0, tolerance = 1)` takes:
+`plan(progression, limits, weigh, hold_weight = 16.0, tolerance = 1)` tunes one chord at a time, and `plan_ahead` tunes each phrase as a whole. Both take the same arguments, with the same defaults:
 
 | Argument | What it is |
 |-|-|
@@ -44,22 +44,80 @@ demo/main.stet is a longer example, in which the choir meets its bound. Build it
 | `limits` | How far one voice (`max_offset`) and the choir as a whole (`max_drift`) may be from equal temperament, sharp or flat. A `max_offset` above a billion cents counts as a billion. |
 | `weigh` | How much it matters that two notes are pure. It's called once for each pair in each chord. A weight is finite, and 0 or more. |
 | `hold_weight` | How much it matters that a held note keeps its pitch, on the same scale. |
-| `tolerance` | How many cents from pure an interval may be before it's reported as given up. It doesn't change the offsets. |
+| `tolerance` | How many cents from pure an interval may be before it's reported as given up, and how far a held note may move before it's reported as a slide. It doesn't change the offsets. |
 
-It returns a `Tuning` for each chord. Cents are exact decimals with two places.
+They return a `Tuning` for each chord. Cents are exact decimals with two places.
 
 | Field | What it is |
 |-|-|
 | `offsets` | One for each note, in the order of the chord's notes. Sharp is positive. |
 | `drift` | The mean of the offsets, so it can change with the voicing alone. A rest keeps the drift of the chord before it. |
 | `given_up` | Each interval that has a weight above 0 and is past the tolerance, and how much too wide it is. |
+| `slides` | Each held note whose offset is more than the tolerance from its voice's in the chord before, whatever the hold weighs. A `Slide` has the position of the `note` in its chord, and the `cents` that it moved, with sharper positive. They're in the order of the chord's notes. |
 
-It fails with an `InvalidNote`, which names the chord and the voice, if a voice has two notes in one chord, or holds a note that it didn't sing in the chord just before. If there are several mistakes, it names the first.
+They fail with an `InvalidNote`, which names the chord and the voice, if a voice has two notes in one chord, or holds a note that it didn't sing in the chord just before. If there are several mistakes, it names the first.
 
 `interval_class(semitones)` reduces any interval, rising or falling, to a class from 0 to 11.
 
+## Chord by chord, or ahead?
+`plan` is a choir that sings as it reads: it starts on pitch, sinks with each comma, and pays all at once when it meets the drift bound. `plan_ahead` is one that has rehearsed: it can start a phrase sharp, so that there's room to sink.
+
+- Choose `plan_ahead` if you can give the choir its starting pitch for each phrase. No phrase costs more that way, apart from rounding. But its first chord may be off pitch, or give up an interval, for the sake of a later one, and changing one chord can retune the whole phrase.
+- Choose `plan` if each phrase has to start on the given pitch, or if the chords that are already planned mustn't change as you add more.
+
+This is C, Am, Dm, G, C within 10 cents, in both ways:
+
+```stet
+import music/choir { Chord, Limits, Note, Tuning }
+
+const voices = ["bass", "tenor", "alto", "soprano"]
+const pitches = [
+  [48, 55, 64, 72],
+  [45, 57, 64, 72],
+  [50, 57, 65, 74],
+  [43, 55, 71, 74],
+  [48, 55, 64, 72],
+]
+
+fn show(title: Str, tunings: [Tuning]) {
+  lost = tunings.sum(tuned => tuned.given_up.size)
+  Console.print("{title}: drifts {tunings.map(tuned => tuned.drift)}, {lost} given up")
+  for at, tuned in tunings {
+    for slide in tuned.slides {
+      Console.print("  in chord {at + 1}, the {voices[slide.note]} slides {slide.cents}")
+    }
+  }
+}
+
+fn main() {
+  // A voice holds any note that it has in two chords running.
+  chords = List.filled_by(pitches.size, at => Chord {
+    notes: List.filled_by(voices.size, i => Note {
+      voice: voices[i],
+      pitch: pitches[at][i],
+      is_held: at > 0 and pitches[at - 1][i] == pitches[at][i],
+    }),
+  })
+
+  limits = Limits { max_offset: 30, max_drift: 10 }
+  show("Chord by chord", choir.plan(chords, limits, choir.standard_weight))
+  show("Ahead", choir.plan_ahead(chords, limits, choir.standard_weight))
+}
+```
+```
+Chord by chord: drifts [0.00, -8.31, -10.00, -10.00, -10.00], 5 given up
+  in chord 4, the soprano slides 4.80
+Ahead: drifts [10.00, 1.91, 0.41, -8.45, -10.00], 0 given up
+```
+
+**Where commas pile up past what the bound can take, planning ahead spreads the loss. So it may list more intervals as given up, by smaller amounts.** Compare the sizes of the losses, and not their number. If the last four chords above are sung 250 times, `plan` gives up 2,495 intervals, the worst by 7.17 cents, and `plan_ahead` gives up 5,244, the worst by 4.25.
+
+A phrase begins at each chord that has notes and holds none of them. It goes on through each following chord that has a note marked as held, whatever the hold weighs. A rest is in no phrase. In both ways, a phrase is tuned exactly the same, whatever comes before or after it.
+
+Planned ahead, a phrase gets the offsets within the limits that have the lowest cost over all its chords. Of the tunings that cost the least, it gets the one with the least sum of squared offsets, which also settles a voice with no weighted interval, and a hold that weighs 0. So a phrase of one chord is tuned alike in both ways, to within rounding.
+
 ## Held notes
-Where nothing is held, the choir returns to pitch. A chord that has notes, none of them marked as held, gets exactly the offsets that it would get, with the same weights and limits, if it opened the piece. That goes for a chord after a rest, and for one that strikes the same notes again or passes them to other voices. So to keep a pitch, mark it as held.
+With `plan`, the choir returns to pitch where nothing is held. A chord that has notes, none of them marked as held, gets exactly the offsets that it would get, with the same weights and limits, if it opened the piece. That goes for a chord after a rest, and for one that strikes the same notes again or passes them to other voices. So to keep a pitch, mark it as held.
 
 A chord with a note marked as held is tuned from the chord before it, and carries that chord's drift on even if `hold_weight` is 0. The drift bound applies to a solo too, so a note that's held alone slides if it's past `max_drift`.
 
@@ -87,24 +145,31 @@ tunings = choir.plan([c_major, a_minor], limits, (chords, interval) => {
 })
 ```
 
-Chords are tuned in order. Each gets the offsets within the limits that have the lowest cost, which adds up each interval's squared error and each held note's squared slide, by their weights.
+With `plan`, chords are tuned in order. Each gets the offsets within the limits that have the lowest cost, which adds up each interval's squared error and each held note's squared slide, by their weights.
 
 Only the ratios between a chord's weights matter, and a huge one means "almost never give this up". The search can balance weights from a millionth of the heaviest interval's to a million times it. If some are lighter, it narrows the highest gap between two weights that's wider than 10,000 to 1, as far as that ratio, and the weights on each side keep their ratios. So beside a weight of 1e9, the standard ones are still balanced as usual. A weight above 0 that's still out of range counts as the end of the range.
 
-Planning takes about half a second for 100,000 chords of four voices, and under 2 seconds for 1,000 chords of forty. Weights that are more uneven than 100 to 1 take two or three times as long, and occasionally more. The time grows with up to the fourth power of the number of voices, so give a section one voice, and not each singer: one chord of 320 can take 10 seconds.
+With `plan_ahead`, weights count across a phrase, so a chord that weighs more is kept purer at its neighbors' expense. They're brought into range in the same way, but for the whole phrase at once, and it's by those weights that its cost is lowest. So a chord that weighs under a millionth of another in its phrase may be balanced less finely than `plan` would balance it.
+
+## Speed
+`plan` takes about half a second for 100,000 chords of four voices, and under 2 seconds for 1,000 chords of forty. Weights that are more uneven than 100 to 1 take two or three times as long, and occasionally more. The time grows with up to the fourth power of the number of voices, so give a section one voice, and not each singer: one chord of 320 can take 10 seconds.
+
+`plan_ahead` takes about a twentieth of a second for a phrase of 1,000 four-voice chords with the limits pressing on most of them, and a quarter of a second for 20,000 in phrases of ten. The slowest such phrase that was found, with very uneven weights over a pedal note, took about a second. A phrase of 1,000 chords of forty voices can take 15 seconds.
 
 ## What's proved
-Whatever weights the callback gives:
+For both `plan` and `plan_ahead`, whatever weights the callback gives:
 - A progression is refused only for the two mistakes above, and always for those. The refusal names the first of them, with the right chord and voice.
 - Every voice in every chord has exactly one offset, and none is past `max_offset`.
 - No chord's drift is past `max_drift`, either as it's reported or as the exact mean of its offsets. Apart from a rest's, the reported drift is that mean to the nearest hundredth of a cent.
 - A rest keeps the drift of the chord before it, and one that opens the piece has a drift of 0.
-- A chord that has notes and holds none of them gets the same offsets and drift as it would, with the same weights and limits, at the opening of a piece.
 - `given_up` has exactly the intervals that weigh more than 0 and are past the tolerance, once each and with their real errors. An error is measured from the package's table of pure intervals, in hundredths of a cent.
-- `plan` finishes, if the callback does and memory doesn't run out.
-- `plan` doesn't panic, unless the callback does or the check below fails.
+- `slides` has exactly the held notes that move by more than the tolerance, once each, in order and with their real slides.
+- Planning finishes, if the callback does and memory doesn't run out.
+- Planning doesn't panic, unless the callback does or the check below fails.
 
-The prover checks `plan` only for the callbacks that it's shown, so proved.stet shows it one that may answer anything. For `given_up` and the return to pitch, it shows it any table of weights instead. That covers every callback as long as each interval is asked about once, which is only tested.
+For `plan`, it's also proved that a chord that has notes and holds none of them gets the same offsets and drift as it would, with the same weights and limits, at the opening of a piece.
+
+The prover checks each planner only for the callbacks that it's shown, so proved.stet shows it one that may answer anything. For `given_up` and the return to pitch, it shows it any table of weights instead. That covers every callback as long as each interval is asked about once, which is only tested.
 
 It's also proved that `interval_class` always returns a class from 0 to 11, which is a whole number of octaves from its argument.
 
@@ -117,10 +182,12 @@ A weight that's negative or isn't finite panics where your code makes it, as doe
 
 ## What's only tested
 - That the offsets have the lowest cost, so that no interval is given up and no held note moved for nothing. The proofs above would allow a plan in equal temperament that owned up to every loss. The helpers that find a chord's pairs of notes and its held notes are proved, but not that the search is given those, or what it makes of them. Plans are compared with an independent model, on random progressions, with both ordinary and huge weights.
+- That a phrase that's planned ahead has the lowest cost, costs no more than it does chord by chord, and is the nearest to equal temperament of those that cost as little.
+- That a phrase is tuned exactly the same, whatever comes before or after it. It's proved that `plan_ahead`'s search is shown each phrase by itself, but not that a phrase is described to it, or rounded, alike wherever it stands.
 - That the table of pure intervals and the standard weights are those above. A test reads them from this page.
 - That the examples on this page run, and print what it says, and that the package exports just the functions that it describes.
-- That a chord with a held note carries on the drift of the chord before it, whatever the hold weighs.
-- That a chord's tuning doesn't depend on later chords, the key or the tolerance.
-- That the choir doesn't creep while it repeats an interval or holds a pedal note. Around a cycle of chords that each hold a note, rounding can move it by about a hundredth of a cent a lap, within the bound.
+- That with `plan`, a chord with a held note carries on the drift of the chord before it, whatever the hold weighs.
+- That a chord's offsets don't depend on the key or the tolerance, or with `plan` on later chords.
+- That the choir doesn't creep while it repeats an interval or holds a pedal note. With `plan`, around a cycle of chords that each hold a note, rounding can move it by about a hundredth of a cent a lap, within the bound.
 
-The times above for four and forty voices at the standard weights are measured by test/large.stet, when it's built with `stet build`, and the others were measured by hand. No proof or test limits them.
+The first two times above for each planner are measured by test/large.stet, when it's built with `stet build`, and the others were measured by hand. That script fails if either of `plan_ahead`'s reaches 5 seconds. No proof or test limits the rest.

@@ -12,8 +12,8 @@ block() {
   awk -v wanted="$1" '/^```/ { fences++; next } fences == 2 * wanted - 1' "$package/README.md"
 }
 
-if [ "$(grep -c '^```' README.md)" -ne 6 ]; then
-  echo "README.md should have two examples and one output. Have this script run any new one." >&2
+if [ "$(grep -c '^```' README.md)" -ne 10 ]; then
+  echo "README.md should have three examples and two outputs. Have this script run any new one." >&2
   exit 1
 fi
 
@@ -21,21 +21,23 @@ stet new "$work/app" tool empty
 cd "$work/app"
 stet add "$package" music/choir
 
-# The first example is a whole program, and the block after it is what it prints.
-block 1 > src/main.stet
-block 2 > "$work/expected"
-stet run > "$work/printed"
-diff "$work/expected" "$work/printed"
+# The first two examples are whole programs, and the block after each is what it prints.
+for example in 1 3; do
+  block "$example" > src/main.stet
+  block $((example + 1)) > "$work/expected"
+  stet run > "$work/printed"
+  diff "$work/expected" "$work/printed"
+done
 
-# The second uses the first one's chords and limits, so it goes at the end of that main. Both triads
+# The third uses the first one's chords and limits, so it goes at the end of that main. Both triads
 # can be pure, so its weights have to give the same plan.
 {
   block 1 | sed '$d'
-  block 3 | sed 's/^/  /'
+  block 5 | sed 's/^/  /'
   echo '  Console.print("{tunings == choir.plan([c_major, a_minor], limits, choir.standard_weight)}")'
   echo '}'
 } > src/main.stet
-echo true >> "$work/expected"
+{ block 2; echo true; } > "$work/expected"
 stet run > "$work/printed"
 diff "$work/expected" "$work/printed"
 

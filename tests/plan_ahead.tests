@@ -134,6 +134,7 @@ fn worst(tunings: [Tuning]) -> [Cents; 2] {
 
 test "where commas pile up past the bound, the loss is spread over the phrase" {
   rows = comma_pump(250)
-  expect are_near(worst(sing(rows)), [4.25, 1.88])
-  expect worst(choir.plan(rows.map(chord), usual, choir.standard_weight)) == [7.17, 5.31]
+  (ahead, by_chord) = (sing(rows), choir.plan(rows.map(chord), usual, choir.standard_weight))
+  expect are_near(worst(ahead), [4.25, 1.88]) and worst(by_chord) == [7.17, 5.31]
+  expect ahead.flat_map(errors).size == 5244 and by_chord.flat_map(errors).size == 2495
 }
