@@ -154,7 +154,7 @@ With `plan_ahead`, weights count across a phrase, so a chord that weighs more is
 ## Speed
 `plan` takes about half a second for 100,000 chords of four voices, and under 2 seconds for 1,000 chords of forty. Weights that are more uneven than 100 to 1 take two or three times as long, and occasionally more. The time grows with up to the fourth power of the number of voices, so give a section one voice, and not each singer: one chord of 320 can take 10 seconds.
 
-`plan_ahead` takes about a twentieth of a second for a phrase of 1,000 four-voice chords with the limits pressing on most of them, and a quarter of a second for 20,000 in phrases of ten. The slowest such phrase that was found, with very uneven weights over a pedal note, took about a second. A phrase of 1,000 chords of forty voices can take 15 seconds.
+`plan_ahead` takes about a twentieth of a second for a phrase of 1,000 four-voice chords with the limits pressing on most of them, and a quarter of a second for 20,000 in phrases of ten. The slowest such phrase that was found, with very uneven weights over pedal notes, took about a second and a half. A phrase of 1,000 chords of forty voices can take 15 seconds.
 
 ## What's proved
 For both `plan` and `plan_ahead`, whatever weights the callback gives:
