@@ -1,7 +1,9 @@
 // Judges plans for random progressions by a model that shares no code with the package.
 
 import choir { Chord, Interval, Limits, Note, Tuning, Weight }
+import codec
 import random
+import sha256
 import system { FakeLog }
 
 const ratios = [
@@ -432,4 +434,16 @@ test "a phrase of one chord is tuned alike in both ways, to within rounding" (se
   for at, tuned in Piece { ..piece, chords, way: :ahead }.plan() {
     for i, offset in tuned.offsets { expect (offset - by_chord[at].offsets[i]).abs() <= 0.01 }
   }
+}
+
+// The digests were recorded before notes could be fixed.
+test "pieces with no fixed note get exactly the plans that they always have" {
+  (way, recorded) = each((Way.by_chord, "ebf9283482de410b"), (Way.ahead, "35d8948724012a2f"))
+  var printed = ""
+  for seed in 0..200 {
+    weights: [Weight] = if seed % 2 == 0 { [0.0, 1.0, 2.0, 5.0] } else { [0.0, 5e-324, 1.0, 1e9] }
+    printed.add("{random_piece(u32(seed), weights).planned(way).plan()}")
+  }
+
+  expect codec.hex(sha256.sha256(printed))[..16] == recorded
 }
