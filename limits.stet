@@ -1,4 +1,7 @@
 // The bounds on a tuning, and the exact arithmetic that keeps a chord inside them.
+//
+// Here and in the searches, `fixed` has each voice's fixed offset, or none if it's free to be
+// tuned.
 
 import ./intervals { Cents }
 
@@ -26,15 +29,49 @@ pub spec fn Limits.allow(self, offsets: [Cents]) -> Bool {
     and offsets.sum(offset => offset.units).abs() <= @max_drift.units * offsets.size
 }
 
+// Whether there's an offset for each voice, and each fixed voice has exactly its own.
+pub spec fn keep_fixed(offsets: [Cents], fixed: [Cents?]) -> Bool {
+  offsets.size == fixed.size
+    and every voice, given in fixed { given is none or given == offsets[voice] }
+}
+
+// Whether each fixed offset is within the maximum, and the free voices can balance them.
+pub spec fn Limits.have_room_for(self, fixed: [Cents?]) -> Bool {
+  (every given in fixed {
+    if given is some(offset) { offset.units.abs() <= @max_offset.units }
+  }) and @have_drift_for(fixed)
+}
+
+// Whether a chord isn't too sharp with its free voices as flat as they may be, nor the reverse.
+pub spec fn Limits.have_drift_for(self, fixed: [Cents?]) -> Bool {
+  allowed = @max_drift.units * fixed.size
+  fixed.sum(given => given?.units else -@max_offset.units) <= allowed
+    and fixed.sum(given => given?.units else @max_offset.units) >= -allowed
+}
+
+// Whether the free voices can keep a chord's drift within the bound.
+internal fn Limits.can_balance(self, fixed: [Cents?]) -> Bool {
+  claim result == @have_drift_for(fixed)
+  claim never panics
+
+  allowed = i128(@max_drift.units) * fixed.size
+  total_units(fixed.map(given => given else -@max_offset)) <= allowed
+    and total_units(fixed.map(given => given else @max_offset)) >= -allowed
+}
+
 // Rounds the offsets that the search proposes to hundredths of a cent. The search keeps to the
-// limits too, but in floats, so it's this step that guarantees them.
-internal fn Limits.round(self, proposed: [F64]) -> List<Cents> {
-  claim result.size == proposed.size
+// limits and the fixed offsets too, but in floats, so it's this step that guarantees them.
+internal fn Limits.round(self, proposed: [F64], fixed: [Cents?]) -> List<Cents> {
+  proved require proposed.size == fixed.size and @have_room_for(fixed)
+  claim keep_fixed(result, fixed)
   claim @allow(result)
   claim never panics except [nearest]
   claim terminates
 
-  var offsets = proposed.map(cents => nearest(cents).clamp(-@max_offset, @max_offset))
+  var offsets = List.filled_by(fixed.size, voice => {
+    fixed[voice] else nearest(proposed[voice]).clamp(-@max_offset, @max_offset)
+  })
+
   allowed = i128(@max_drift.units) * offsets.size
 
   // If too many were rounded the same way, round back those that were the closest calls.
@@ -42,7 +79,7 @@ internal fn Limits.round(self, proposed: [F64]) -> List<Cents> {
     decreases offsets.sum(offset => offset.units).abs()
 
     direction = Int(total_units(offsets).sign())
-    voice = furthest_past(offsets, proposed, direction, @max_offset)
+    voice = furthest_past(offsets, proposed, fixed, direction, @max_offset)
     offsets[voice] -= Cents.units(direction)
   }
 
@@ -75,17 +112,30 @@ fn total_units(offsets: [Cents]) -> i128 {
   offsets.sum(offset => i128(offset.units))
 }
 
-// Of the voices that have room to move back, finds the one that was rounded furthest in a
+// Of the free voices that have room to move back, finds the one that was rounded furthest in a
 // direction, which is 1 for sharp and -1 for flat.
-fn furthest_past(offsets: [Cents], proposed: [F64], direction: Int, max_offset: Limit) -> Size {
-  proved require offsets.size == proposed.size and direction.abs() == 1
+fn furthest_past(
+  offsets: [Cents],
+  proposed: [F64],
+  fixed: [Cents?],
+  direction: Int,
+  max_offset: Limit,
+) -> Size {
+  proved require offsets.size == proposed.size
+    and offsets.size == fixed.size
+    and direction.abs() == 1
   proved require every offset in offsets { offset.units.abs() <= max_offset.units }
-  proved require offsets.sum(offset => offset.units) * direction > 0
-  claim result < offsets.size and offsets[result].units * direction > -max_offset.units
+  proved require any voice, offset in offsets {
+    fixed[voice] is none and offset.units * direction > -max_offset.units
+  }
+
+  claim result < offsets.size and fixed[result] is none
+  claim offsets[result].units * direction > -max_offset.units
   claim never panics
 
   voices = List.filled_by(offsets.size, voice => voice)
-  movable = voices.filter(voice => offsets[voice] * direction > -max_offset)
+  movable =
+    voices.filter(voice => fixed[voice] is none and offsets[voice] * direction > -max_offset)
   movable.max_by(voice => (F64(offsets[voice]) - proposed[voice]) * F64(direction))
-    else panic("a chord that's too sharp has a sharp voice, and likewise for flat")
+    else panic("the free voices can balance the fixed ones")
 }

@@ -187,7 +187,7 @@ pub fn settle(
 
   if proposed.is_empty() { return Tuning { offsets: [], drift, given_up: [] } }
 
-  offsets = limits.reach().round(proposed)
+  offsets = limits.reach().round(proposed, proposed.map(_ => none))
   Tuning {
     offsets,
     drift: drift_of(offsets, drift),
