@@ -2,24 +2,27 @@
 //
 // The cost is a convex quadratic, so this is an active-set method. A Newton step goes straight to
 // the best offsets for the voices that are free. A voice that meets the maximum offset on the way
-// is pinned there, and is let go again if the gradient comes to pull it back inside.
+// is pinned there, and is let go again if the gradient comes to pull it back inside. A fixed voice
+// is pinned from the start, and is never let go.
 
 part proofs/search
 
 import ./cholesky { Cholesky }
 import ./cost { Cost }
+import ./intervals { Cents }
 
-// Which limit a voice is pinned at, if any, and the direction of that limit.
+// Where a voice is pinned, if anywhere, and the direction of the limit that it's at.
 pub table Pin | outward: F64 {
   free        | 0.0
   flat        | -1.0
   sharp       | 1.0
+  fixed       | 0.0
 }
 
 // Whether the search may change the mean of the offsets.
-type Drift = loose | fixed
+type Drift = loose | pinned
 
-// `moves` has a change for each voice. `push` is the slope that it takes to keep a fixed drift.
+// `moves` has a change for each voice. `push` is the slope that it takes to keep a pinned drift.
 type Step { moves: List<F64>, push: F64 }
 
 // Each repeat of a search leaves a fraction of the tie-break's pull. Two are usually enough, but a
@@ -27,21 +30,34 @@ type Step { moves: List<F64>, push: F64 }
 const max_repeats = 100
 const negligible_cents = 1e-3
 
-// The search starts with every voice at `level`, which has to be within both limits.
-pub fn cheapest(cost: Cost, level: F64, max_offset: F64, max_drift: F64) -> List<F64> {
+// The tie-break pulls harder with distance. If a fixed voice draws the others further than this
+// from their homes, even firm weights may yield to it.
+const far_cents = 200.0
+
+// The search starts with every free voice at `level`, which has to be within both limits. The
+// limits have to have room for the fixed voices.
+pub fn cheapest(
+  cost: Cost,
+  fixed: [Cents?],
+  level: F64,
+  max_offset: F64,
+  max_drift: F64,
+) -> List<F64> {
+  proved require fixed.size == cost.voices
   claim result.size == cost.voices
   claim never panics
   claim terminates
 
-  var offsets = lowest_point(cost, level, max_offset, max_drift)
-  if not cost.yields_to_tie_break() { return offsets }
+  var offsets = lowest_point(cost, fixed, level, max_offset, max_drift)
+  is_far = fixed.any(given => given is some(offset) and (F64(offset) - level).abs() > far_cents)
+  if not is_far and not cost.yields_to_tie_break() { return offsets }
 
   // The tie-break has made its choice. Once each voice's home is where it already is, it has
   // nothing left to pull against the weights.
   var last_move = F64.infinity()
   for _ in 0..max_repeats {
     homes = offsets
-    offsets = lowest_point(cost.with_homes(homes), level, max_offset, max_drift)
+    offsets = lowest_point(cost.with_homes(homes), fixed, level, max_offset, max_drift)
 
     // A move that's hardly shorter than the last is only rounding errors, which would add up.
     move = distance(homes, offsets)
@@ -58,22 +74,38 @@ fn distance(from: [F64], to: [F64]) -> F64 {
   List.filled_by(from.size, voice => (to[voice] - from[voice]).powi(2)).sum().sqrt()
 }
 
-fn lowest_point(cost: Cost, level: F64, max_offset: F64, max_drift: F64) -> List<F64> {
+fn lowest_point(
+  cost: Cost,
+  fixed: [Cents?],
+  level: F64,
+  max_offset: F64,
+  max_drift: F64,
+) -> List<F64> {
+  proved require fixed.size == cost.voices
   claim result.size == cost.voices
 
-  offsets = descend(cost, level, max_offset, :loose)
+  offsets = descend(cost, fixed, level, max_offset, :loose)
   total = offsets.sum()
-  if total.abs() <= max_drift * F64(cost.voices) { return offsets }
+  if total.abs() <= max_drift * F64(cost.voices) or not fixed.has(none) { return offsets }
 
   // The cost is convex, so if its lowest point is past the bound, the best that's allowed is on it.
-  descend(cost, if total > 0.0 { max_drift } else { -max_drift }, max_offset, :fixed)
+  bound = if total > 0.0 { max_drift } else { -max_drift }
+  descend(cost, fixed, balancing_level(fixed, bound), max_offset, :pinned)
 }
 
-fn descend(cost: Cost, start: F64, max_offset: F64, drift: Drift) -> List<F64> {
+// Returns the offset that the free voices would all have to sing to give their chord this drift.
+fn balancing_level(fixed: [Cents?], drift: F64) -> F64 {
+  shortfall = fixed.sum(given => if given is some(offset) { drift - F64(offset) } else { 0.0 })
+  drift + shortfall / F64(fixed.count(given => given is none))
+}
+
+fn descend(cost: Cost, fixed: [Cents?], start: F64, max_offset: F64, drift: Drift) -> List<F64> {
+  proved require fixed.size == cost.voices
   claim terminates
 
   curvature = cost.curvature()
-  var offsets = List.filled(cost.voices, start), pins = List.filled(cost.voices, Pin.free)
+  var offsets = fixed.map(given => given.map(F64) else start)
+  var pins = fixed.map(given => if given is none { Pin.free } else { Pin.fixed })
   var settled = Set<List<Pin>>()
   loop {
     invariant pins.size == cost.voices and offsets.size == cost.voices
@@ -111,12 +143,12 @@ fn newton_step(gradient: [F64], curvature: [List<F64>], pins: [Pin], drift: Drif
 
   // The last free voice can't move without changing the drift. Its move is left at exactly 0, so
   // that a rounding error never pins it.
-  if drift == :fixed and free is [only] { return Step { moves, push: -gradient[only] } }
+  if drift == :pinned and free is [only] { return Step { moves, push: -gradient[only] } }
 
   equations = Cholesky(free.size, (i, j) => curvature[free[i]][free[j]])
   downhill = equations.solve(free.map(voice => -gradient[voice]))
   give = equations.solve(List.filled(free.size, 1.0))
-  push = if drift == :fixed { downhill.sum() / give.sum() } else { 0.0 }
+  push = if drift == :pinned { downhill.sum() / give.sum() } else { 0.0 }
   for i, voice in free { moves[voice] = downhill[i] - push * give[i] }
 
   Step { moves, push }

@@ -12,21 +12,42 @@ fn third(held: F64, hold_weight: F64) -> Cost {
 }
 
 test "with room to spare, every wish is met" {
-  expect are_near(cheapest(third(-6.0, 1.0), 0.0, 50.0, 50.0), [-6.0, -20.0])
-  expect are_near(cheapest(third(-6.0, 0.0), 0.0, 50.0, 50.0), [7.0, -7.0])
+  expect are_near(cheapest(third(-6.0, 1.0), [none, none], 0.0, 50.0, 50.0), [-6.0, -20.0])
+  expect are_near(cheapest(third(-6.0, 0.0), [none, none], 0.0, 50.0, 50.0), [7.0, -7.0])
 }
 
 test "at the maximum offset, the miss is shared by weight" {
-  expect are_near(cheapest(third(-6.0, 3.0), 0.0, 16.0, 50.0), [-5.0, -16.0])
+  expect are_near(cheapest(third(-6.0, 3.0), [none, none], 0.0, 16.0, 50.0), [-5.0, -16.0])
 }
 
 test "at the drift bound, the miss is shared by weight" {
-  expect are_near(cheapest(third(-6.0, 4.0), 0.0, 50.0, 10.0), [-4.5, -15.5])
-  expect are_near(cheapest(third(20.0, 4.0), 0.0, 50.0, 10.0), [18.5, 1.5])
+  expect are_near(cheapest(third(-6.0, 4.0), [none, none], 0.0, 50.0, 10.0), [-4.5, -15.5])
+  expect are_near(cheapest(third(20.0, 4.0), [none, none], 0.0, 50.0, 10.0), [18.5, 1.5])
 }
 
 test "limits of zero leave equal temperament" {
-  expect are_near(cheapest(third(-6.0, 1.0), 0.0, 0.0, each(0.0, 5.0)), [0.0, 0.0])
+  expect are_near(cheapest(third(-6.0, 1.0), [none, none], 0.0, 0.0, each(0.0, 5.0)), [0.0, 0.0])
+}
+
+test "a fixed voice stays where it's put, however firmly it's held elsewhere" {
+  cost = third(-6.0, each(0.0, 1.0, 1e300))
+  expect are_near(cheapest(cost, [5, none], 0.0, 50.0, 50.0), [5.0, -9.0])
+  expect are_near(cheapest(cost, [5, 5], 0.0, 50.0, 50.0), [5.0, 5.0])
+}
+
+test "beside a fixed voice, the free one pays for either limit alone" {
+  expect are_near(cheapest(third(0.0, 0.0), [-5, none], 0.0, 16.0, 50.0), [-5.0, -16.0])
+  expect are_near(cheapest(third(0.0, 0.0), [-5, none], 0.0, 50.0, 10.0), [-5.0, -15.0])
+  expect are_near(cheapest(third(0.0, 0.0), [-16, none], 0.0, 16.0, 0.0), [-16.0, 16.0])
+}
+
+test "fixed voices whose floats add up to just past the bound are left alone" {
+  expect cheapest(third(0.0, 0.0), [0.1, 0.2], 0.0, 1.0, 0.15) == [0.1, 0.2]
+}
+
+test "a free voice follows a fixed one, however far that is" {
+  found = cheapest(third(0.0, 0.0), [900_000_000, none], 0.0, 1e9, 1e9)
+  expect are_near(found, [900_000_000.0, 899_999_986.0])
 }
 
 // Few and round values, so that voices often meet their limits at the same moment.
@@ -56,16 +77,36 @@ fn fits(offsets: [F64], max_offset: F64, max_drift: F64) -> Bool {
     and offsets.sum().abs() <= max_drift * F64(offsets.size) + 1e-9
 }
 
-// Every allowed direction is a mix of raising one voice, lowering one, and doing both at once. So
-// if none of those helps, a convex cost is at its lowest.
-fn expect_cheapest(cost: Cost, level: F64, max_offset: F64, max_drift: F64) {
-  best = cheapest(cost, level, max_offset, max_drift)
+// Fixes about a third of the voices, at offsets that the limits have room for.
+fn random_fixed(
+  edit rng: random.Rng,
+  voices: Size,
+  max_offset: F64,
+  max_drift: F64,
+) -> List<Cents?> {
+  loop {
+    fixed = List.filled_by(voices, _ => {
+      cents = max_offset * F64(rng.below(5) - 2) / 2.0
+      if rng.below(3) == 0 { Cents.from_float(cents, :half_even) } else { none }
+    })
+
+    room = max_drift * F64(voices) + max_offset * F64(fixed.count(given => given is none))
+    if fixed.sum(given => F64(given else 0)).abs() <= room { return fixed }
+  }
+}
+
+// Every allowed direction is a mix of raising one free voice, lowering one, and doing both at once.
+// So if none of those helps, a convex cost is at its lowest.
+fn expect_cheapest(cost: Cost, fixed: [Cents?], level: F64, max_offset: F64, max_drift: F64) {
+  best = cheapest(cost, fixed, level, max_offset, max_drift)
   expect fits(best, max_offset, max_drift)
+  expect every voice, given in fixed { given is none or given.map(F64) == best[voice] }
 
   // The position past the last voice stands for nobody.
   lowest = cost.at(best)
   for raised in 0..=best.size {
     for lowered in 0..=best.size {
+      if [raised, lowered].any(voice => voice < best.size and fixed[voice] is not none) { continue }
       var nudged = copy best
       if raised < best.size { nudged[raised] += 1e-3 }
       if lowered < best.size { nudged[lowered] -= 1e-3 }
@@ -79,7 +120,9 @@ test "the answer fits the limits, and no allowed nudge makes it cheaper" (seed: 
   for _ in 0..20 {
     cost = random_cost(edit rng)
     (max_offset, max_drift) = (F64(rng.below(5)) * 5.0, F64(rng.below(5)) * 2.5)
-    expect_cheapest(cost, 0.0, max_offset, max_drift)
+    expect_cheapest(cost, List.filled(cost.voices, none), 0.0, max_offset, max_drift)
+    fixed = random_fixed(edit rng, cost.voices, max_offset, max_drift)
+    expect_cheapest(cost, fixed, 0.0, max_offset, max_drift)
   }
 }
 
@@ -104,6 +147,9 @@ test "a crowded chord is tuned as cheaply as it can be, from any level" (seed: u
   for _ in 0..5 {
     (max_offset, max_drift) = (F64(4 + rng.below(5)), F64(rng.below(5)))
     level = max_drift * F64(rng.below(5) - 2) / 2.0
-    expect_cheapest(crowded_cost(edit rng, level), level, max_offset, max_drift)
+    cost = crowded_cost(edit rng, level)
+    expect_cheapest(cost, List.filled(cost.voices, none), level, max_offset, max_drift)
+    fixed = random_fixed(edit rng, cost.voices, max_offset, max_drift)
+    expect_cheapest(cost, fixed, level, max_offset, max_drift)
   }
 }

@@ -154,7 +154,8 @@ pub fn tune(
 
   reach = limits.reach()
   cost = Cost(voices, wishes.map(wish => wish.stretch()), holds, F64(drift))
-  proposed = search.cheapest(cost, F64(drift), F64(reach.max_offset), F64(reach.max_drift))
+  fixed = List<Cents?>.filled(voices, none)
+  proposed = search.cheapest(cost, fixed, F64(drift), F64(reach.max_offset), F64(reach.max_drift))
   settle(proposed, wishes, drift, limits, tolerance)
 }
 

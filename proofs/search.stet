@@ -14,6 +14,7 @@ pub spec fn unsettled(settled: Set<List<Pin>>, start: [Pin], left: Int) -> Int {
   unsettled(settled, start + [Pin.free], left - 1)
     + unsettled(settled, start + [Pin.flat], left - 1)
     + unsettled(settled, start + [Pin.sharp], left - 1)
+    + unsettled(settled, start + [Pin.fixed], left - 1)
 }
 
 // Each new entry in `settled` leaves fewer ways.
@@ -36,5 +37,6 @@ pub proof fn settling_leaves_fewer(
     settling_leaves_fewer(before, after, pins, start + [Pin.free], left - 1)
     settling_leaves_fewer(before, after, pins, start + [Pin.flat], left - 1)
     settling_leaves_fewer(before, after, pins, start + [Pin.sharp], left - 1)
+    settling_leaves_fewer(before, after, pins, start + [Pin.fixed], left - 1)
   }
 }
