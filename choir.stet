@@ -184,6 +184,7 @@ fn demands_of(progression: [Chord], wishes: [List<Wish>]) -> List<Demand> {
 
   List.filled_by(progression.size, at => Demand {
     voices: progression[at].notes.size,
+    fixed: progression[at].notes.map(_ => none),
     stretches: wishes[at].map(wish => wish.stretch()),
     ties: score.ties_in(progression, at),
   })

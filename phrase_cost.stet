@@ -7,18 +7,19 @@ import ./cost { Stretch }
 import ./scale { Scale }
 import ./score { Tie }
 import ./skyline { Skyline }
-import ./intervals { Weight }
+import ./intervals { Cents, Weight }
 import ./wide { Wide }
 
 // What's asked of one chord. Its stretches and ties go by positions in their own chords.
-pub data Demand { voices: Size, stretches: List<Stretch>, ties: List<Tie> }
+pub data Demand { voices: Size, fixed: List<Cents?>, stretches: List<Stretch>, ties: List<Tie> }
 
 // Whether each demand names only its own chord's voices, and holds only those of the chord before.
 pub spec fn are_well_formed(demands: [Demand]) -> Bool {
   every at, demand in demands {
-    (every stretch in demand.stretches {
-      stretch.lower < demand.voices and stretch.upper < demand.voices
-    })
+    demand.fixed.size == demand.voices
+      and (every stretch in demand.stretches {
+        stretch.lower < demand.voices and stretch.upper < demand.voices
+      })
       and every tie in demand.ties {
         at > 0 and tie.note < demand.voices and tie.from < demands[at - 1].voices
       }
@@ -29,14 +30,15 @@ pub spec fn are_well_formed(demands: [Demand]) -> Bool {
 pub data Span { first: Size, total: Size }
 
 // A held note is a stretch of 0 cents between its places in two chords. `tie_breaks` has the
-// weight that draws each place to 0, which is none for a total.
+// weight that draws each place to 0, which is none for a total. A total is never `fixed`.
 pub type PhraseCost {
   pub readonly places: Size,
   pub readonly spans: List<Span>,
+  pub readonly fixed: List<Cents?>,
   stretches: List<Stretch>,
   tie_breaks: List<F64>,
 }
-  claim @tie_breaks.size == @places
+  claim @tie_breaks.size == @places and @fixed.size == @places
   claim every span in @spans { span.first <= span.total < @places }
   claim every stretch in @stretches { stretch.lower < @places and stretch.upper < @places }
 
@@ -50,7 +52,7 @@ pub fn PhraseCost.new(demands: [Demand], hold_weight: Weight) -> PhraseCost {
   claim result.spans.size == demands.size
   claim every at, span in result.spans { span.total - span.first == demands[at].voices }
 
-  var spans = List<Span>(), tie_breaks = List<F64>()
+  var spans = List<Span>(), fixed = List<Cents?>(), tie_breaks = List<F64>()
   var stretches = List<Stretch>(), holds = List<Stretch>()
   for at, demand in demands {
     invariant spans.size == at and every i, span in spans {
@@ -64,6 +66,8 @@ pub fn PhraseCost.new(demands: [Demand], hold_weight: Weight) -> PhraseCost {
     tie_breaks.grow_by(demand.voices, tie_break)
     spans.push(Span { first, total: tie_breaks.size })
     tie_breaks.push(0.0)
+    fixed.extend(demand.fixed)
+    fixed.push(none)
 
     for stretch in demand.stretches {
       (lower, upper) = (first + stretch.lower, first + stretch.upper)
@@ -81,7 +85,7 @@ pub fn PhraseCost.new(demands: [Demand], hold_weight: Weight) -> PhraseCost {
   scale = Scale(wanted.map(stretch => stretch.weight), kept.map(hold => hold.weight))
   scaled =
     (wanted + kept).map(stretch => Stretch { ..stretch, weight: scale.count(stretch.weight) })
-  PhraseCost { places: tie_breaks.size, spans, stretches: scaled, tie_breaks }
+  PhraseCost { places: tie_breaks.size, spans, fixed, stretches: scaled, tie_breaks }
 }
 
 // Returns half of how fast the cost falls as each voice goes sharp. A total's place has 0.

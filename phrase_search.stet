@@ -7,7 +7,7 @@
 // pins several chords in a step, and lets go of all the pins that it can at once.
 
 import ./phrase_cost { PhraseCost, Span }
-import ./search { Pin, settling_leaves_fewer, unsettled }
+import ./search { Pin, first_pin, settling_leaves_fewer, unsettled }
 import ./skyline { Skyline }
 
 // For each place, `moves` has its change, and `pushes` how hard it then presses sharp on its pin.
@@ -25,7 +25,7 @@ const stiff = 1e50
 // place that the other pins have already fixed.
 const negligible_cents = 1e-9
 
-// Returns the offsets of each chord.
+// Returns the offsets of each chord. The limits have to have room for the fixed voices.
 pub fn cheapest(cost: PhraseCost, max_offset: F64, max_drift: F64) -> List<List<F64>> {
   claim result.size == cost.spans.size
   claim every at, span in cost.spans { result[at].size == span.total - span.first }
@@ -49,7 +49,7 @@ fn descend(cost: PhraseCost, limits: [F64]) -> List<F64> {
   claim terminates
 
   curvature = cost.curvature()
-  var cents = List.filled(cost.places, 0.0), pins = List.filled(cost.places, Pin.free)
+  var cents = starting_point(cost, limits), pins = cost.fixed.map(first_pin)
   var batch = Size(1), max_batch = cost.spans.size
   var settled = Set<List<Pin>>(), is_wary = false
   loop {
@@ -85,6 +85,26 @@ fn descend(cost: PhraseCost, limits: [F64]) -> List<F64> {
     if pulled.is_empty() { return cents }
     for place in pulled.first_items(if is_wary { 1 } else { pulled.size }) { pins[place] = :free }
   }
+}
+
+// Returns a tuning that's within the limits. The free voices are in equal temperament, unless
+// they have to balance their chord's fixed ones.
+fn starting_point(cost: PhraseCost, limits: [F64]) -> List<F64> {
+  proved require limits.size == cost.places
+  claim result.size == cost.places
+  claim never panics
+
+  var cents = cost.fixed.map(given => F64(given else 0))
+  for Span { first, total } in cost.spans {
+    unbalanced = cents[first..total].sum()
+    cents[total] = max(min(unbalanced, limits[total]), -limits[total])
+    free_count = cost.fixed[first..total].count(given => given is none)
+    for voice in first..total {
+      if cost.fixed[voice] is none { cents[voice] = (cents[total] - unbalanced) / F64(free_count) }
+    }
+  }
+
+  cents
 }
 
 // Lists the pinned places that would gain by leaving their limits, with the greatest gain first.

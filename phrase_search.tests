@@ -1,8 +1,9 @@
 import random
 import ./cost { Stretch }
-import ./intervals { Weight }
+import ./intervals { Cents, Weight }
 import ./phrase_cost { Demand }
 import ./score { Tie }
+import ./search { random_fixed }
 
 fn are_near(found: [List<F64>], expected: [F64]) -> Bool {
   offsets = found.flat_map(chord => chord)
@@ -10,11 +11,11 @@ fn are_near(found: [List<F64>], expected: [F64]) -> Bool {
 }
 
 // Voice 1 wants to be 12 cents below voice 0, and is then held alone.
-fn third_then_solo(hold_weight: Weight) -> PhraseCost {
+fn third_then_solo(hold_weight: Weight, fixed: [Cents?; 3] = [none, none, none]) -> PhraseCost {
   third = Stretch { lower: 0, upper: 1, cents: -12.0, weight: 1.0 }
   demands = [
-    Demand { voices: 2, stretches: [third], ties: [] },
-    Demand { voices: 1, stretches: [], ties: [Tie { note: 0, from: 1 }] },
+    Demand { voices: 2, fixed: fixed[..2], stretches: [third], ties: [] },
+    Demand { voices: 1, fixed: fixed[2..], stretches: [], ties: [Tie { note: 0, from: 1 }] },
   ]
 
   PhraseCost(demands, hold_weight)
@@ -36,8 +37,28 @@ test "where the limits leave no way to meet every wish, the miss is shared by we
   expect are_near(cheapest(third_then_solo(1.0), 0.0, each(0.0, 5.0)), [0.0, 0.0, 0.0])
 }
 
+test "the phrase is tuned around a fixed voice, in whichever chord it is" {
+  cost = third_then_solo(1.0, each([14, none, none], [none, 2, none], [none, none, 2]))
+  expect are_near(cheapest(cost, 50.0, 50.0), [14.0, 2.0, 2.0])
+}
+
+test "between two fixed voices, the miss is shared by weight" {
+  expect are_near(cheapest(third_then_solo(3.0, [0, none, 0]), 50.0, 50.0), [0.0, -3.0, 0.0])
+}
+
+test "a fixed voice may leave the others just one place to be" {
+  expect are_near(cheapest(third_then_solo(1.0, [-9, none, none]), 9.0, 0.0), [-9.0, 9.0, 0.0])
+  expect are_near(cheapest(third_then_solo(1.0, [-9, 9, 0]), 9.0, 0.0), [-9.0, 9.0, 0.0])
+}
+
+fn all_free(voices: Size) -> List<Cents?> { List.filled(voices, none) }
+
 // Few and round values, so that places often meet their limits at the same moment.
-fn random_cost(edit rng: random.Rng, length: Size) -> PhraseCost {
+fn random_cost(
+  edit rng: random.Rng,
+  length: Size,
+  fix: fn(Size) -> List<Cents?> = all_free,
+) -> PhraseCost {
   weights = [0.0, 0.01, 1.0, 1.0, 3.0, 100.0]
   var demands = List<Demand>()
   for _ in 0..length {
@@ -54,14 +75,14 @@ fn random_cost(edit rng: random.Rng, length: Size) -> PhraseCost {
       }
     }
 
-    demands.push(Demand { voices, stretches, ties })
+    demands.push(Demand { voices, fixed: fix(voices), stretches, ties })
   }
 
   PhraseCost(demands, weights[rng.below(6)])
 }
 
-// Every allowed direction is a mix of raising one voice, lowering one, and doing both at once in
-// the same chord. So if none of those is downhill, a convex cost is at its lowest.
+// Every allowed direction is a mix of raising one free voice, lowering one, and doing both at once
+// in the same chord. So if none of those is downhill, a convex cost is at its lowest.
 fn expect_cheapest(cost: PhraseCost, max_offset: F64, max_drift: F64) {
   chords = cheapest(cost, max_offset, max_drift)
   downhill = cost.downhill(chords.flat_map(offsets => offsets + [offsets.sum()]))
@@ -75,6 +96,11 @@ fn expect_cheapest(cost: PhraseCost, max_offset: F64, max_drift: F64) {
     if offsets.sum() > 1e-7 - max_total { raising.push(0.0) }
     if offsets.sum() < max_total - 1e-7 { lowering.push(0.0) }
     for voice, cents in offsets {
+      if cost.fixed[cost.spans[at].first + voice] is some(offset) {
+        expect cents == F64(offset)
+        continue
+      }
+
       gain = downhill[cost.spans[at].first + voice].high
       if cents < max_offset - 1e-7 { raising.push(gain) }
       if cents > 1e-7 - max_offset { lowering.push(-gain) }
@@ -89,6 +115,19 @@ test "the answer fits the limits, and no allowed direction makes it cheaper" (se
   for length in [1, 2, 3, 5, 20] {
     cost = random_cost(edit rng, Size(length))
     expect_cheapest(cost, F64(rng.below(5)) * 5.0, F64(rng.below(5)) * 2.5)
+  }
+}
+
+test "nor does one where some voices are fixed" (seed: u32) {
+  var rng = random.new(seed), fixer = random.new(~seed)
+  for length in [1, 2, 3, 5, 20] {
+    (max_offset, max_drift) = (F64(rng.below(5)) * 5.0, F64(rng.below(5)) * 2.5)
+    cost = random_cost(
+      edit rng,
+      Size(length),
+      voices => random_fixed(edit fixer, voices, max_offset, max_drift),
+    )
+    expect_cheapest(cost, max_offset, max_drift)
   }
 }
 

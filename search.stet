@@ -105,7 +105,7 @@ fn descend(cost: Cost, fixed: [Cents?], start: F64, max_offset: F64, drift: Drif
 
   curvature = cost.curvature()
   var offsets = fixed.map(given => given.map(F64) else start)
-  var pins = fixed.map(given => if given is none { Pin.free } else { Pin.fixed })
+  var pins = fixed.map(first_pin)
   var settled = Set<List<Pin>>()
   loop {
     invariant pins.size == cost.voices and offsets.size == cost.voices
@@ -131,6 +131,10 @@ fn descend(cost: Cost, fixed: [Cents?], start: F64, max_offset: F64, drift: Drif
     voice = most_pulled_inward(cost.gradient(offsets), step.push, pins) else return offsets
     pins[voice] = :free
   }
+}
+
+pub fn first_pin(fixed: Cents?) -> Pin {
+  if fixed is none { :free } else { :fixed }
 }
 
 // Returns the step to the lowest cost that the free voices can reach, ignoring the maximum offset.

@@ -78,7 +78,7 @@ fn fits(offsets: [F64], max_offset: F64, max_drift: F64) -> Bool {
 }
 
 // Fixes about a third of the voices, at offsets that the limits have room for.
-fn random_fixed(
+pub fn random_fixed(
   edit rng: random.Rng,
   voices: Size,
   max_offset: F64,
