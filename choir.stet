@@ -33,7 +33,8 @@ pub type Compromise = tuning.Compromise
 pub type Slide = slides.Slide
 
 // Returns a tuning for each chord. One that has notes and holds none of them is tuned as if it
-// opened the piece, and one that holds a note is tuned from the chord before it.
+// opened the piece, and one that holds a note is tuned from the chord before it. A fixed note
+// is sung at exactly its offset, and is refused if the limits have no room for it.
 //
 // `weigh` is asked once for each pair of notes in each chord how much it matters that they're pure.
 // `hold_weight` says, on the same scale, how much it matters that a held note keeps its pitch.
@@ -46,11 +47,15 @@ pub fn plan(
   hold_weight: Weight = 16.0,
   tolerance: Limit = 1,
 ) -> List<Tuning> fails InvalidNote {
-  claim succeeds == score.is_singable(progression)
-  claim if fails InvalidNote(refusal) { refusal.is_first_in(progression) }
+  claim succeeds == score.has_plan(progression, limits)
+  claim if fails InvalidNote(refusal) { refusal.is_first_in(progression, limits) }
   claim if succeeds {
     result.size == progression.size
       and every at, chord in progression { result[at].is_sound(chord.notes.size, limits) }
+  }
+
+  claim if succeeds {
+    every at, chord in progression { result[at].meets_fixed_notes(chord) }
   }
 
   claim if succeeds { rests_keep_drift(result) }
@@ -68,7 +73,7 @@ pub fn plan(
   claim never panics except [bounds.nearest]
   claim terminates
 
-  score.check_singable(progression)
+  score.check_singable(progression, limits)
 
   var tunings = List<Tuning>()
   for at, chord in progression {
@@ -79,7 +84,7 @@ pub fn plan(
     before: [Cents] = if at == 0 { [] } else { tunings[at - 1].offsets }
     holds = anchors(ties, before, hold_weight)
     drift = starting_drift(chord, ties, tunings)
-    var tuned = tune(chord.notes.size, wishes, holds, drift, limits, tolerance)
+    var tuned = tune(chord.fixed_offsets(), wishes, holds, drift, limits, tolerance)
     tuned.slides = slides_of(ties, before, tuned.offsets, tolerance)
     proof slides.ties_give_slides(
       tuned.slides, ties, progression, at, before, tuned.offsets, tolerance,
@@ -106,11 +111,15 @@ pub fn plan_ahead(
   hold_weight: Weight = 16.0,
   tolerance: Limit = 1,
 ) -> List<Tuning> fails InvalidNote {
-  claim succeeds == score.is_singable(progression)
-  claim if fails InvalidNote(refusal) { refusal.is_first_in(progression) }
+  claim succeeds == score.has_plan(progression, limits)
+  claim if fails InvalidNote(refusal) { refusal.is_first_in(progression, limits) }
   claim if succeeds {
     result.size == progression.size
       and every at, chord in progression { result[at].is_sound(chord.notes.size, limits) }
+  }
+
+  claim if succeeds {
+    every at, chord in progression { result[at].meets_fixed_notes(chord) }
   }
 
   claim if succeeds { rests_keep_drift(result) }
@@ -122,7 +131,7 @@ pub fn plan_ahead(
   claim never panics except [bounds.nearest]
   claim terminates
 
-  score.check_singable(progression)
+  score.check_singable(progression, limits)
 
   wishes = List.filled_by(progression.size, at => wishes_in(progression, at, weigh))
   proposals = phrases.propose(demands_of(progression, wishes), limits, hold_weight)
@@ -134,7 +143,7 @@ pub fn plan_ahead(
     ties = score.ties_in(progression, at)
     before: [Cents] = if at == 0 { [] } else { tunings[at - 1].offsets }
     drift = starting_drift(chord, ties, tunings)
-    var tuned = settle(proposals[at], wishes[at], drift, limits, tolerance)
+    var tuned = settle(proposals[at], chord.fixed_offsets(), wishes[at], drift, limits, tolerance)
     tuned.slides = slides_of(ties, before, tuned.offsets, tolerance)
     proof slides.ties_give_slides(
       tuned.slides, ties, progression, at, before, tuned.offsets, tolerance,
@@ -184,7 +193,7 @@ fn demands_of(progression: [Chord], wishes: [List<Wish>]) -> List<Demand> {
 
   List.filled_by(progression.size, at => Demand {
     voices: progression[at].notes.size,
-    fixed: progression[at].notes.map(_ => none),
+    fixed: progression[at].fixed_offsets(),
     stretches: wishes[at].map(wish => wish.stretch()),
     ties: score.ties_in(progression, at),
   })

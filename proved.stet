@@ -3,7 +3,7 @@
 
 import ./choir { Chord, Interval, InvalidNote, Limit, Limits, Tuning, Weight }
 import ./limits as bounds
-import ./score { is_singable, is_struck_afresh }
+import ./score { has_plan, is_struck_afresh }
 import ./tuning { report_slides, rests_keep_drift }
 
 // Nothing provides this port, so a proof has to allow for any weight in answer to any call.
@@ -17,11 +17,15 @@ pub fn plan_with_any_callback(
   hold_weight: Weight,
   tolerance: Limit,
 ) -> List<Tuning> fails InvalidNote {
-  claim succeeds == is_singable(progression)
-  claim if fails InvalidNote(refusal) { refusal.is_first_in(progression) }
+  claim succeeds == has_plan(progression, limits)
+  claim if fails InvalidNote(refusal) { refusal.is_first_in(progression, limits) }
   claim if succeeds {
     result.size == progression.size
       and every at, chord in progression { result[at].is_sound(chord.notes.size, limits) }
+  }
+
+  claim if succeeds {
+    every at, chord in progression { result[at].meets_fixed_notes(chord) }
   }
 
   claim if succeeds { rests_keep_drift(result) }
@@ -41,7 +45,7 @@ pub fn plan_with_any_weights(
   hold_weight: Weight,
   tolerance: Limit,
 ) -> List<Tuning> fails InvalidNote {
-  claim succeeds == is_singable(progression)
+  claim succeeds == has_plan(progression, limits)
   claim if succeeds {
     result.size == progression.size and every at, tuned in result {
       tuned.reports_losses(progression, at, (_, interval) => look_up(weights, interval), tolerance)
@@ -69,7 +73,7 @@ pub fn plan_later_and_opening(
   tolerance: Limit,
 ) -> (Tuning, Tuning) fails InvalidNote {
   proved require at < piece.size and is_struck_afresh(piece[at]) and other.first() == piece[at]
-  claim succeeds == (is_singable(piece) and is_singable(other))
+  claim succeeds == (has_plan(piece, limits) and has_plan(other, limits))
   claim if succeeds {
     result.0.offsets == result.1.offsets and result.0.drift == result.1.drift
   }
@@ -108,11 +112,15 @@ pub fn plan_ahead_with_any_callback(
   hold_weight: Weight,
   tolerance: Limit,
 ) -> List<Tuning> fails InvalidNote {
-  claim succeeds == is_singable(progression)
-  claim if fails InvalidNote(refusal) { refusal.is_first_in(progression) }
+  claim succeeds == has_plan(progression, limits)
+  claim if fails InvalidNote(refusal) { refusal.is_first_in(progression, limits) }
   claim if succeeds {
     result.size == progression.size
       and every at, chord in progression { result[at].is_sound(chord.notes.size, limits) }
+  }
+
+  claim if succeeds {
+    every at, chord in progression { result[at].meets_fixed_notes(chord) }
   }
 
   claim if succeeds { rests_keep_drift(result) }
@@ -130,7 +138,7 @@ pub fn plan_ahead_with_any_weights(
   hold_weight: Weight,
   tolerance: Limit,
 ) -> List<Tuning> fails InvalidNote {
-  claim succeeds == is_singable(progression)
+  claim succeeds == has_plan(progression, limits)
   claim if succeeds {
     result.size == progression.size and every at, tuned in result {
       tuned.reports_losses(progression, at, (_, interval) => look_up(weights, interval), tolerance)

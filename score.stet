@@ -2,11 +2,14 @@
 
 part proofs/score
 
-import ./intervals { IntervalKind, kind_between }
+import ./intervals { Cents, IntervalKind, kind_between }
+import ./limits { Limits }
 
 // `voice` is the name of who sings it. `pitch` counts equal-tempered semitones from any fixed note,
-// as MIDI numbers do. `is_held` says that this voice holds it over from the chord before.
-pub data Note { voice: Text, pitch: Int, is_held: Bool = false }
+// as MIDI numbers do. `is_held` says that this voice holds it over from the chord before. A
+// note with a `fixed_offset` is sung exactly that far from equal temperament, in this chord alone.
+// It's 0 for a pitch pipe, and 7.85 for an organ at A = 442.
+pub data Note { voice: Text, pitch: Int, is_held: Bool = false, fixed_offset: Cents? = none }
 
 // The notes may be in any order, and a voice that's silent is left out. With no notes, it's a rest.
 pub data Chord { notes: List<Note> }
@@ -18,7 +21,7 @@ pub data Interval { chord: Size, lower: Size, upper: Size, kind: IntervalKind }
 // A held note. `note` is its position in its chord, and `from` its position in the chord before.
 pub data Tie { note: Size, from: Size }
 
-pub type Mistake = repeated_voice | nothing_to_hold
+pub type Mistake = repeated_voice | nothing_to_hold | fixed_past_max_offset | fixed_past_max_drift
 
 // `chord` is a position in the progression, counting from 0.
 pub data InvalidNote { chord: Size, voice: Text, mistake: Mistake }
@@ -28,6 +31,8 @@ InvalidNote is Shown {
     problem = match @mistake {
       :repeated_voice => "has more than one note"
       :nothing_to_hold => "holds a note that it didn't sing in the chord before"
+      :fixed_past_max_offset => "has a note that's fixed past the maximum offset"
+      :fixed_past_max_drift => "has the first of the fixed notes that put the drift past its bound"
     }
 
     "in the chord at index {@chord}, {@voice} {problem}"
@@ -66,24 +71,63 @@ pub spec fn is_singable(progression: [Chord]) -> Bool {
   every at, chord in progression { starts_well(progression, at, chord.notes.size) }
 }
 
-// Whether a refusal names the chord and the voice of the first note that can't be sung, and a
-// mistake that this note makes. One that makes both counts as a repeated voice.
-pub spec fn InvalidNote.is_first_in(self, progression: [Chord]) -> Bool {
-  @chord < progression.size
-    and (every at in 0..@chord { starts_well(progression, at, progression[at].notes.size) })
-    and any position, note in progression[@chord].notes {
-      starts_well(progression, @chord, position)
-        and note.voice == @voice
-        and is_repeated(progression[@chord].notes, position) == (@mistake == :repeated_voice)
-        and if @mistake == :nothing_to_hold { holds_nothing(progression, @chord, note) }
+// Whether a note is fixed further from equal temperament than a voice may be sent.
+spec fn is_fixed_too_far(note: Note, limits: Limits) -> Bool {
+  note.fixed_offset is some(offset) and offset.units.abs() > limits.reach().max_offset.units
+}
+
+// Whether the limits have room for a chord's fixed notes.
+pub spec fn Chord.fits(self, limits: Limits) -> Bool {
+  limits.reach().have_room_for(@fixed_offsets())
+}
+
+// Whether a progression can be sung as it's written, within the limits.
+pub spec fn has_plan(progression: [Chord], limits: Limits) -> Bool {
+  is_singable(progression) and every chord in progression { chord.fits(limits) }
+}
+
+// The first mistake that a note makes by itself, if it makes any.
+spec fn mistake_at(progression: [Chord], at: Int, position: Int, limits: Limits) -> Mistake? {
+  require 0 <= at < progression.size, 0 <= position < progression[at].notes.size
+
+  notes = progression[at].notes
+  if is_repeated(notes, position) { return :repeated_voice }
+  if holds_nothing(progression, at, notes[position]) { return :nothing_to_hold }
+  if is_fixed_too_far(notes[position], limits) { :fixed_past_max_offset } else { none }
+}
+
+// Whether a refusal names the first chord that can't be sung, and the voice and the mistake of its
+// first note that makes one. If only the drift is at fault, it names the first fixed note.
+pub spec fn InvalidNote.is_first_in(self, progression: [Chord], limits: Limits) -> Bool {
+  if @chord >= progression.size { return false }
+
+  notes = progression[@chord].notes
+  (every at in 0..@chord {
+    starts_well(progression, at, progression[at].notes.size) and progression[at].fits(limits)
+  })
+    and any position, note in notes {
+      note.voice == @voice
+        and if @mistake == :fixed_past_max_drift {
+          not progression[@chord].fits(limits)
+            and notes.find_where(sung => sung.fixed_offset is not none) == position
+            and every other in 0..notes.size {
+              mistake_at(progression, @chord, other, limits) is none
+            }
+        } else {
+          mistake_at(progression, @chord, position, limits) == @mistake
+            and every earlier in 0..position {
+              mistake_at(progression, @chord, earlier, limits) is none
+            }
+        }
     }
 }
 
-// Fails with the first note that can't be sung as it's written.
-pub fn check_singable(progression: [Chord]) fails InvalidNote {
-  claim succeeds == is_singable(progression)
-  claim if fails InvalidNote(refusal) { refusal.is_first_in(progression) }
+// Fails with the first note that can't be sung as it's written, within the limits.
+pub fn check_singable(progression: [Chord], limits: Limits) fails InvalidNote {
+  claim succeeds == has_plan(progression, limits)
+  claim if fails InvalidNote(refusal) { refusal.is_first_in(progression, limits) }
 
+  reach = limits.reach()
   for at, chord in progression {
     for position, note in chord.notes {
       if chord.notes[..position].any(earlier => earlier.voice == note.voice) {
@@ -93,9 +137,21 @@ pub fn check_singable(progression: [Chord]) fails InvalidNote {
       if note.is_held and (at == 0 or progression[at - 1].position_of(note) is none) {
         fail InvalidNote { chord: at, voice: note.voice, mistake: :nothing_to_hold }
       }
+
+      if note.fixed_offset is some(offset)
+          and not (-reach.max_offset <= offset <= reach.max_offset) {
+        fail InvalidNote { chord: at, voice: note.voice, mistake: :fixed_past_max_offset }
+      }
+    }
+
+    first_fixed = chord.notes.first_where(note => note.fixed_offset is not none) else continue
+    if not reach.can_balance(chord.fixed_offsets()) {
+      fail InvalidNote { chord: at, voice: first_fixed.voice, mistake: :fixed_past_max_drift }
     }
   }
 }
+
+internal fn Chord.fixed_offsets(self) -> List<Cents?> { @notes.map(note => note.fixed_offset) }
 
 // Whether a chord has notes, and none of them is marked as held.
 pub spec fn is_struck_afresh(chord: Chord) -> Bool {

@@ -4,7 +4,7 @@ part proofs/tuning
 
 import ./cost { Anchor, Cost, Stretch }
 import ./intervals { Cents, Weight }
-import ./limits { Limit, Limits, are_within_reach, drift_of }
+import ./limits { Limit, Limits, are_within_reach, drift_of, keep_fixed }
 import ./score { Chord, Interval, intervals_in, is_struck_afresh }
 import ./search
 import ./slides { Slide, lists_slides }
@@ -33,6 +33,13 @@ pub spec fn Tuning.is_sound(self, voices: Int, limits: Limits) -> Bool {
     and limits.allow(@offsets)
     and @drift.units.abs() <= limits.max_drift.units
     and 2 * rounding.abs() <= voices
+}
+
+// Whether each of a chord's fixed notes is sung at exactly its given offset.
+pub spec fn Tuning.meets_fixed_notes(self, chord: Chord) -> Bool {
+  @offsets.size == chord.notes.size and every position, note in chord.notes {
+    if note.fixed_offset is some(given) { @offsets[position] == given }
+  }
 }
 
 // How many hundredths of a cent wider than pure an interval is sung, if the chord has its voices.
@@ -99,7 +106,8 @@ pub spec fn report_slides(tunings: [Tuning], progression: [Chord], tolerance: Li
   }
 }
 
-// Whether the chord at index `at`, if it's struck afresh, is tuned from its own wishes alone.
+// Whether the chord at index `at`, if it's struck afresh, is tuned from its own wishes and fixed
+// notes alone.
 // `returns _` says that a call doesn't panic, which `tuned_alike` needs to know.
 pub spec fn Tuning.ignores_the_past(
   self,
@@ -111,33 +119,37 @@ pub spec fn Tuning.ignores_the_past(
 ) -> Bool {
   opaque
   0 <= at < progression.size
+    and progression[at].fits(limits)
     and if is_struck_afresh(progression[at]) {
       intervals_in(progression, at) returns _ and {
-        voices = progression[at].notes.size
+        fixed = progression[at].fixed_offsets()
         wishes = intervals_in(progression, at)
           .map(interval => Wish { interval, weight: weigh(progression, interval) })
-        tune(voices, wishes, [], 0, limits, tolerance) returns _
-          and self == tune(voices, wishes, [], 0, limits, tolerance)
+        tune(fixed, wishes, [], 0, limits, tolerance) returns _
+          and self == tune(fixed, wishes, [], 0, limits, tolerance)
       }
     }
 }
 
-// `drift` is where the choir starts this chord, and where it stays if nothing moves it.
+// `fixed` has each voice's fixed offset, if it has one. `drift` is where the choir starts this
+// chord, and where it stays if nothing moves it.
 pub fn tune(
-  voices: Size,
+  fixed: [Cents?],
   wishes: [Wish],
   holds: [Anchor],
   drift: Cents,
   limits: Limits,
   tolerance: Limit,
 ) -> Tuning {
+  proved require limits.reach().have_room_for(fixed)
   proved require every wish in wishes {
-    wish.interval.lower < voices and wish.interval.upper < voices
+    wish.interval.lower < fixed.size and wish.interval.upper < fixed.size
   }
 
-  proved require every hold in holds { hold.voice < voices }
-  claim if drift.units.abs() <= limits.max_drift.units { result.is_sound(voices, limits) }
-  claim if voices == 0 { result.drift == drift }
+  proved require every hold in holds { hold.voice < fixed.size }
+  claim if drift.units.abs() <= limits.max_drift.units { result.is_sound(fixed.size, limits) }
+  claim keep_fixed(result.offsets, fixed)
+  claim if fixed.is_empty() { result.drift == drift }
   claim are_within_reach(result.offsets) and result.slides.is_empty()
   claim if wishes.all_distinct(wish => wish.interval) {
     lists_losses(
@@ -150,29 +162,31 @@ pub fn tune(
 
   claim never panics except [limits.nearest]
 
-  if voices == 0 { return settle([], wishes, drift, limits, tolerance) }
+  if fixed.is_empty() { return settle([], fixed, wishes, drift, limits, tolerance) }
 
   reach = limits.reach()
-  cost = Cost(voices, wishes.map(wish => wish.stretch()), holds, F64(drift))
-  fixed = List<Cents?>.filled(voices, none)
+  cost = Cost(fixed.size, wishes.map(wish => wish.stretch()), holds, F64(drift))
   proposed = search.cheapest(cost, fixed, F64(drift), F64(reach.max_offset), F64(reach.max_drift))
-  settle(proposed, wishes, drift, limits, tolerance)
+  settle(proposed, fixed, wishes, drift, limits, tolerance)
 }
 
 // Rounds the offsets that a search proposes, and says what they give up. `drift` is where the choir
 // starts this chord.
 pub fn settle(
   proposed: [F64],
+  fixed: [Cents?],
   wishes: [Wish],
   drift: Cents,
   limits: Limits,
   tolerance: Limit,
 ) -> Tuning {
+  proved require proposed.size == fixed.size and limits.reach().have_room_for(fixed)
   proved require every wish in wishes {
     wish.interval.lower < proposed.size and wish.interval.upper < proposed.size
   }
 
   claim if drift.units.abs() <= limits.max_drift.units { result.is_sound(proposed.size, limits) }
+  claim keep_fixed(result.offsets, fixed)
   claim if proposed.is_empty() { result.drift == drift }
   claim are_within_reach(result.offsets) and result.slides.is_empty()
   claim if wishes.all_distinct(wish => wish.interval) {
@@ -188,7 +202,7 @@ pub fn settle(
 
   if proposed.is_empty() { return Tuning { offsets: [], drift, given_up: [] } }
 
-  offsets = limits.reach().round(proposed, proposed.map(_ => none))
+  offsets = limits.reach().round(proposed, fixed)
   Tuning {
     offsets,
     drift: drift_of(offsets, drift),

@@ -24,7 +24,7 @@ pub proof fn tuned_alike(
 
   score.same_intervals(piece, at, other)
   place_is_ignored(
-    piece[at].notes.size,
+    piece[at].fixed_offsets(),
     intervals_in(piece, at).map(interval => Wish { interval, weight: weigh(piece, interval) }),
     intervals_in(other, 0).map(interval => Wish { interval, weight: weigh_other(other, interval) }),
     limits,
@@ -34,14 +34,15 @@ pub proof fn tuned_alike(
 
 // A wish says which chord it's in, but the search isn't told.
 proof fn place_is_ignored(
-  voices: Size,
+  fixed: [Cents?],
   later: [Wish],
   opening: [Wish],
   limits: Limits,
   tolerance: Limit,
 ) {
+  require limits.reach().have_room_for(fixed)
   require every wish in later {
-    wish.interval.lower < voices and wish.interval.upper < voices
+    wish.interval.lower < fixed.size and wish.interval.upper < fixed.size
   }
 
   require later.size == opening.size
@@ -50,8 +51,8 @@ proof fn place_is_ignored(
       and wish.interval == Interval { ..later[i].interval, chord: 0 }
   }
 
-  claim if tune(voices, later, [], 0, limits, tolerance) returns a {
-    if tune(voices, opening, [], 0, limits, tolerance) returns b {
+  claim if tune(fixed, later, [], 0, limits, tolerance) returns a {
+    if tune(fixed, opening, [], 0, limits, tolerance) returns b {
       a.offsets == b.offsets and a.drift == b.drift
     }
   }
