@@ -134,3 +134,67 @@ test "a duet that holds its interval doesn't move, even where each offset is a t
   tunings = choir.plan_ahead(chords, limits, (_, _) => 1.0, each(0.0, 16.0), tolerance: 0)
   expect tunings.all(tuned => tuned.drift == 0 and tuned.slides.is_empty())
 }
+
+// Each voice is weighed against just the one below it, so nothing stops them following the bass.
+test "forty voices follow a fixed note exactly, however far off it is and however light they are" {
+  offset: Cents = each(7.85, -101.27, 199, 1200, -1_000_000)
+  weight = each(1.0, 0.01, 5e-324)
+  notes = List.filled_by(40, voice => {
+    Note {
+      voice: "{voice}",
+      pitch: 12 * voice,
+      fixed_offset: if voice == 0 { offset } else { none },
+    }
+  })
+
+  limits = Limits { max_offset: 2_000_000, max_drift: 2_000_000 }
+  tunings = plan_either_way([Chord { notes }], limits, (_, interval) => {
+    if interval.upper != interval.lower + 1 {
+      0.0
+    } else if interval.upper == 39 {
+      1.0
+    } else {
+      weight
+    }
+  })
+
+  expect tunings[0].offsets == List.filled(40, offset)
+}
+
+test "a thousand chords prepare for an organ at their end, however light or heavy the hold" {
+  chords = [chord("48 55")] + List.filled(998, chord("48~ 55~")) + [chord("48~@7.85 55~")]
+  limits = Limits { max_offset: 30, max_drift: 10 }
+  hold_weight = each(5e-324, 16.0, F64.max_value())
+  tunings = choir.plan_ahead(chords, limits, choir.standard_weight, hold_weight)
+  expect tunings.all(tuned => tuned.offsets == [7.85, 9.81])
+}
+
+test "any fixed offsets, limits and weights get an exact plan or a refusal" (
+  rows: List<[Cents?; 3]>,
+  limits: Limits,
+  weights: [Weight; 12],
+  hold_weight: Weight,
+) {
+  chords = List.filled_by(rows.size, at => Chord {
+    notes: List.filled_by(3, voice => Note {
+      voice: "{voice}",
+      pitch: if voice == 0 { 48 } else { 48 + voice * at },
+      is_held: voice == 0 and at > 0,
+      fixed_offset: rows[at][voice],
+    }),
+  })
+
+  tunings = plan_either_way(
+    chords,
+    limits,
+    (_, interval) => weights[Int(interval.kind)],
+    hold_weight,
+  ) catch refusal {
+    expect refusal.mistake is :fixed_past_max_offset | :fixed_past_max_drift
+    return
+  }
+
+  for at, row in rows {
+    expect every voice, given in row { given is none or given == tunings[at].offsets[voice] }
+  }
+}

@@ -62,6 +62,39 @@ fn random_piece(seed: u32, weights: [Weight]) -> Piece {
   }
 }
 
+// Fixes about a quarter of a chord's notes, often at the maximum offset and never past 30 cents.
+fn randomly_fixed(edit rng: random.Rng, chord: Chord, max_offset: choir.Limit) -> Chord {
+  most = min(max_offset, 30).units
+  notes = chord.notes.map(note => {
+    units = [-most, 0, most, rng.below(2 * most + 1) - most][rng.below(4)]
+    if rng.below(4) == 0 { Note { ..note, fixed_offset: choir.Cents.units(units) } } else { note }
+  })
+
+  Chord { notes }
+}
+
+// Whether the drift is within its bound once the free notes cancel all they can of the fixed ones.
+fn Piece.has_room_for(self, chord: Chord) -> Bool {
+  fixed = chord.notes.filter_map(note => note.fixed_offset)
+  spare = @limits.max_offset * (chord.notes.size - fixed.size)
+  least_total = max(fixed.sum().abs() - spare, 0)
+  least_total <= @limits.max_drift * chord.notes.size
+}
+
+// A test that calls this runs on a piece with no fixed notes, and then on one with some.
+fn any_piece(seed: u32, weights: [Weight]) -> Piece {
+  piece = random_piece(seed, weights)
+  if each(true, false) { return piece }
+
+  var rng = random.new(seed +% 1)
+  chords = piece.chords.map(chord => {
+    fixed = randomly_fixed(edit rng, chord, piece.limits.max_offset)
+    if piece.has_room_for(fixed) { fixed } else { chord }
+  })
+
+  Piece { ..piece, chords }
+}
+
 fn Piece.plan(self) -> List<Tuning> { @plan_with((_, interval) => @weights[Int(interval.kind)], 1) }
 
 fn Piece.plan_with(
@@ -77,9 +110,12 @@ fn Piece.plan_with(
 
 fn Piece.planned(take self, way: Way) -> Piece { Piece { ..self, way } }
 
-fn Piece.allows(self, offsets: [F64]) -> Bool {
+fn Piece.allows(self, at: Size, offsets: [F64]) -> Bool {
   offsets.all(cents => cents.abs() <= F64(@limits.max_offset) + 1e-9)
     and offsets.sum().abs() <= F64(@limits.max_drift) * F64(offsets.size) + 1e-9
+    and every i, note in @chords[at].notes {
+      note.fixed_offset is none or note.fixed_offset.map(F64) == offsets[i]
+    }
 }
 
 // `error` is how many cents wider than pure two notes are.
@@ -116,7 +152,7 @@ fn Piece.cost(self, tunings: [Tuning], at: Size, offsets: [F64]) -> F64 {
 
 test "no voice, and no pair of voices, would do better a cent or a tenth away" (seed: u32) {
   nudge = each(1.0, 0.1)
-  piece = random_piece(seed, [0.0, 1.0, 2.0, 5.0])
+  piece = any_piece(seed, [0.0, 1.0, 2.0, 5.0])
   tunings = piece.plan()
   for at, tuned in tunings {
     offsets = tuned.offsets.map(F64)
@@ -128,7 +164,7 @@ test "no voice, and no pair of voices, would do better a cent or a tenth away" (
         var nudged = copy offsets
         if raised < offsets.size { nudged[raised] += nudge }
         if lowered < offsets.size { nudged[lowered] -= nudge }
-        if piece.allows(nudged) { expect piece.cost(tunings, at, nudged) >= cost - 1e-6 }
+        if piece.allows(at, nudged) { expect piece.cost(tunings, at, nudged) >= cost - 1e-6 }
       }
     }
   }
@@ -153,7 +189,7 @@ fn Piece.groups(self, at: Size) -> List<List<Int>> {
 // Moving a whole group leaves its huge weights as they were, so only the others judge that move.
 test "voices that huge weights join are placed as well as the other weights allow" (seed: u32) {
   huge = each(1e6, 1e9, 1e300)
-  piece = random_piece(seed, [0.0, 1.0, 2.0, 5.0])
+  piece = any_piece(seed, [0.0, 1.0, 2.0, 5.0])
   var rng = random.new(~seed)
   is_huge = List.filled_by(12, _ => rng.below(6) == 0)
   heavy = Piece { ..piece, weights: is_huge.map(is_chosen => if is_chosen { huge } else { 0.0 }) }
@@ -178,20 +214,22 @@ test "voices that huge weights join are placed as well as the other weights allo
         var nudged = copy offsets
         for voice in raised { nudged[voice] += 1.0 / F64(raised.size) }
         for voice in lowered { nudged[voice] -= 1.0 / F64(lowered.size) }
-        if piece.allows(nudged) { expect light.cost(tunings, at, nudged) >= cost - 1e-6 }
+        if piece.allows(at, nudged) { expect light.cost(tunings, at, nudged) >= cost - 1e-6 }
       }
     }
   }
 }
 
-test "whatever the weights, a plan keeps its limits and reports what it gave up" (seed: u32) {
-  piece = random_piece(seed, [0.0, 5e-324, 1e-9, 1.0, 1e9, F64.max_value()]).planned(each(Way.all))
+test "whatever the weights, a plan keeps its limits and fixed notes, and reports its losses" (
+  seed: u32,
+) {
+  piece = any_piece(seed, [0.0, 5e-324, 1e-9, 1.0, 1e9, F64.max_value()]).planned(each(Way.all))
   tunings = piece.plan()
   expect tunings.size == piece.chords.size
 
   for at, tuned in tunings {
     offsets = tuned.offsets.map(F64)
-    expect offsets.size == piece.chords[at].notes.size and piece.allows(offsets)
+    expect offsets.size == piece.chords[at].notes.size and piece.allows(at, offsets)
     expect (F64(tuned.drift) * F64(offsets.size) - offsets.sum()).abs()
       <= 0.0051 * F64(offsets.size)
 
@@ -209,7 +247,7 @@ test "whatever the weights, a plan keeps its limits and reports what it gave up"
 }
 
 test "whatever the weights, a plan lists just the held notes that move" (seed: u32) {
-  piece = random_piece(seed, [0.0, 5e-324, 1.0, 5.0, 1e9]).planned(each(Way.all))
+  piece = any_piece(seed, [0.0, 5e-324, 1.0, 5.0, 1e9]).planned(each(Way.all))
   tunings = piece.plan()
   for at, tuned in tunings {
     var expected = List<choir.Slide>()
@@ -228,7 +266,7 @@ test "whatever the weights, a plan lists just the held notes that move" (seed: u
 }
 
 test "a chord's tuning doesn't depend on the chords after it" (seed: u32) {
-  piece = random_piece(seed, [0.0, 1.0, 2.0, 5.0])
+  piece = any_piece(seed, [0.0, 1.0, 2.0, 5.0])
   count = each(1, 2, 7, 12)
   expect Piece { ..piece, chords: piece.chords[..count] }.plan() == piece.plan()[..count]
 }
@@ -244,7 +282,7 @@ fn unplaced(tuned: Tuning) -> Tuning {
 
 // Each of a piece's chords is struck afresh after the first few, so one of them is a repeat.
 test "a chord that holds nothing is tuned as if it opened the piece" (seed: u32) {
-  piece = random_piece(seed, each([0.0, 1.0, 2.0, 5.0], [0.0, 5e-324, 1.0, 1e9]))
+  piece = any_piece(seed, each([0.0, 1.0, 2.0, 5.0], [0.0, 5e-324, 1.0, 1e9]))
   before = piece.chords[..each(2, 12)] + List.filled(each(0, 1), Chord { notes: [] })
   for chord in piece.chords {
     if chord.notes.is_empty() { continue }
@@ -256,7 +294,7 @@ test "a chord that holds nothing is tuned as if it opened the piece" (seed: u32)
 
 // The proof of `given_up` covers every callback only because of this.
 test "the callback is asked about each pair of notes exactly once" (seed: u32) {
-  piece = random_piece(seed, [0.0, 1e-9, 1.0, 1e9]).planned(each(Way.all))
+  piece = any_piece(seed, [0.0, 1e-9, 1.0, 1e9]).planned(each(Way.all))
   var log = FakeLog.new()
   _ = with Log = edit log {
     piece.plan_with((_, interval) => {
@@ -276,7 +314,7 @@ test "the callback is asked about each pair of notes exactly once" (seed: u32) {
 }
 
 test "a piece is tuned alike in any key" (seed: u32, semitones: i32) {
-  piece = random_piece(seed, [0.0, 1.0, 2.0, 5.0]).planned(each(Way.all))
+  piece = any_piece(seed, [0.0, 1.0, 2.0, 5.0]).planned(each(Way.all))
   chords = piece.chords.map(chord => Chord {
     notes: chord.notes.map(note => Note { ..note, pitch: note.pitch + semitones }),
   })
@@ -285,7 +323,7 @@ test "a piece is tuned alike in any key" (seed: u32, semitones: i32) {
 }
 
 test "the tolerance doesn't change the offsets" (seed: u32, tolerance: choir.Limit) {
-  piece = Piece { ..random_piece(seed, [1.0]), hold_weight: 16.0, way: each(Way.all) }
+  piece = Piece { ..any_piece(seed, [1.0]), hold_weight: 16.0, way: each(Way.all) }
   usual = piece.plan_with(choir.standard_weight, 1)
   other = piece.plan_with(choir.standard_weight, tolerance)
   expect other.map(tuned => tuned.offsets) == usual.map(tuned => tuned.offsets)
@@ -316,7 +354,7 @@ fn Piece.places(self, phrase: [Size]) -> List<Place> {
   phrase.flat_map(at => List.filled_by(@chords[at].notes.size, i => (at, Size(i))))
 }
 
-// Raises some notes and lowers others, if the limits allow it.
+// Raises some notes and lowers others, if the limits and the fixed notes allow it.
 fn Piece.nudged(
   self,
   tunings: [Tuning],
@@ -327,12 +365,13 @@ fn Piece.nudged(
   var moved = copy tunings
   for (at, i) in raised { moved[at].offsets[i] += nudge }
   for (at, i) in lowered { moved[at].offsets[i] -= nudge }
-  if moved.all(tuned => @allows(tuned.offsets.map(F64))) { moved } else { none }
+  is_allowed = every at, tuned in moved { @allows(at, tuned.offsets.map(F64)) }
+  if is_allowed { moved } else { none }
 }
 
 test "planned ahead, no voice or pair of voices would do better for its phrase" (seed: u32) {
   nudge: choir.Cents = each(1, 0.1)
-  piece = random_piece(seed, [0.0, 1.0, 2.0, 5.0]).planned(:ahead)
+  piece = any_piece(seed, [0.0, 1.0, 2.0, 5.0]).planned(:ahead)
   tunings = piece.plan()
   for phrase in piece.phrases() {
     for at in phrase {
@@ -381,8 +420,8 @@ fn squared_offsets(tunings: [Tuning]) -> F64 {
 
 // Moving a whole set costs nothing, whatever the weights.
 test "planned ahead, no tuning that's as cheap is nearer to equal temperament" (seed: u32) {
-  piece = random_piece(seed, each([0.0, 0.0, 1.0, 2.0, 5.0], [0.0, 0.0, 5e-324, 1.0, 1e9]))
-    .planned(:ahead)
+  piece =
+    any_piece(seed, each([0.0, 0.0, 1.0, 2.0, 5.0], [0.0, 0.0, 5e-324, 1.0, 1e9])).planned(:ahead)
   tunings = piece.plan()
   for phrase in piece.phrases() {
     sets = piece.joined(phrase) + [List<Place>()]
@@ -398,7 +437,7 @@ test "planned ahead, no tuning that's as cheap is nearer to equal temperament" (
 // Rounding puts each miss out by up to 0.02 cents, and the package's table of intervals by 0.005 in
 // each plan. So the root of the cost is out by at most 0.03 times the root of the weights' total.
 test "no phrase costs more planned ahead than chord by chord, apart from rounding" (seed: u32) {
-  piece = random_piece(seed, each([0.0, 1.0, 2.0, 5.0, 100.0], [0.0, 1e-9, 1e-4, 1.0, 1e9]))
+  piece = any_piece(seed, each([0.0, 1.0, 2.0, 5.0, 100.0], [0.0, 1e-9, 1e-4, 1.0, 1e9]))
   (by_chord, ahead) = (piece.plan(), piece.planned(:ahead).plan())
   for phrase in piece.phrases() {
     weight = phrase.sum(at => {
@@ -412,7 +451,7 @@ test "no phrase costs more planned ahead than chord by chord, apart from roundin
 }
 
 test "a phrase is tuned exactly the same alone, however much its neighbors weigh" (seed: u32) {
-  piece = random_piece(seed, [0.0, 1.0, 2.0, 5.0]).planned(each(Way.all))
+  piece = any_piece(seed, [0.0, 1.0, 2.0, 5.0]).planned(each(Way.all))
   outside = each(1.0, 1e300)
   for phrase in piece.phrases() {
     whole = piece.plan_with((_, interval) => {
@@ -425,7 +464,7 @@ test "a phrase is tuned exactly the same alone, however much its neighbors weigh
 }
 
 test "a phrase of one chord is tuned alike in both ways, to within rounding" (seed: u32) {
-  piece = random_piece(seed, each([0.0, 1.0, 2.0, 5.0], [0.0, 5e-324, 1.0, 1e9]))
+  piece = any_piece(seed, each([0.0, 1.0, 2.0, 5.0], [0.0, 5e-324, 1.0, 1e9]))
   chords = piece.chords.map(chord => Chord {
     notes: chord.notes.map(note => Note { ..note, is_held: false }),
   })
@@ -433,6 +472,20 @@ test "a phrase of one chord is tuned alike in both ways, to within rounding" (se
   by_chord = Piece { ..piece, chords }.plan()
   for at, tuned in Piece { ..piece, chords, way: :ahead }.plan() {
     for i, offset in tuned.offsets { expect (offset - by_chord[at].offsets[i]).abs() <= 0.01 }
+  }
+}
+
+test "a piece is refused at the first chord whose fixed notes can't be balanced" (seed: u32) {
+  unfixed = random_piece(seed, [0.0, 1.0, 2.0, 5.0]).planned(each(Way.all))
+  var rng = random.new(~seed)
+  chords = unfixed.chords.map(chord => randomly_fixed(edit rng, chord, unfixed.limits.max_offset))
+  piece = Piece { ..unfixed, chords }
+  if chords.find_where(chord => not piece.has_room_for(chord)) is some(at) {
+    expect piece.plan() fails choir.InvalidNote(refusal)
+      and refusal.chord == at
+      and refusal.mistake == :fixed_past_max_drift
+  } else {
+    expect piece.plan() succeeds
   }
 }
 
