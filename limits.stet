@@ -3,6 +3,8 @@
 // Here and in the searches, `fixed` has each voice's fixed offset, or none if it's free to be
 // tuned.
 
+part proofs/limits
+
 import ./intervals { Cents }
 
 pub type Limit = Cents where it >= 0
@@ -76,9 +78,12 @@ internal fn Limits.round(self, proposed: [F64], fixed: [Cents?]) -> List<Cents> 
 
   // If too many were rounded the same way, round back those that were the closest calls.
   while total_units(offsets).abs() > allowed {
+    invariant keep_fixed(offsets, fixed)
+    invariant every offset in offsets { offset.units.abs() <= @max_offset.units }
     decreases offsets.sum(offset => offset.units).abs()
 
     direction = Int(total_units(offsets).sign())
+    proof some_voice_can_move(self, offsets, fixed, direction)
     voice = furthest_past(offsets, proposed, fixed, direction, @max_offset)
     offsets[voice] -= Cents.units(direction)
   }

@@ -49,7 +49,8 @@ fn descend(cost: PhraseCost, limits: [F64]) -> List<F64> {
   claim terminates
 
   curvature = cost.curvature()
-  var cents = starting_point(cost, limits), pins = cost.fixed.map(first_pin)
+  var cents = starting_point(cost, limits)
+  var pins = List.filled_by(cost.places, place => first_pin(cost.fixed[place]))
   var batch = Size(1), max_batch = cost.spans.size
   var settled = Set<List<Pin>>(), is_wary = false
   loop {

@@ -3,7 +3,7 @@
 
 import ./choir { Chord, Interval, InvalidNote, Limit, Limits, Tuning, Weight }
 import ./limits as bounds
-import ./score { has_plan, is_struck_afresh }
+import ./score { has_plan, is_singable, is_struck_afresh }
 import ./tuning { report_slides, rests_keep_drift }
 
 // Nothing provides this port, so a proof has to allow for any weight in answer to any call.
@@ -152,6 +152,22 @@ pub fn plan_ahead_with_any_weights(
     hold_weight,
     tolerance,
   )
+}
+
+// If any tunings at all keep the fixed notes and the limits, neither planner refuses those notes.
+pub proof fn nothing_singable_is_refused(progression: [Chord], limits: Limits, tunings: [Tuning]) {
+  require is_singable(progression), tunings.size == progression.size
+  require every at, tuned in tunings {
+    tuned.meets_fixed_notes(progression[at])
+      and limits.allow(tuned.offsets)
+      and bounds.are_within_reach(tuned.offsets)
+  }
+
+  claim has_plan(progression, limits)
+
+  prove every at, chord in progression { chord.fits(limits) } by {
+    bounds.any_tuning_shows_room(limits.reach(), tunings[at].offsets, chord.fixed_offsets())
+  }
 }
 
 fn look_up(weights: Map<Interval, Weight>, interval: Interval) -> Weight {
