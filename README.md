@@ -1,5 +1,5 @@
 # choir
-A Stet package that plans just intonation for an unaccompanied choir. Give it a chord progression, and it gives each voice in each chord an offset in cents from equal temperament. It balances pure thirds, fifths and sevenths against keeping held notes still, and never lets the choir drift further than you allow. It can plan chord by chord, or a whole phrase ahead.
+A Stet package that plans just intonation for an unaccompanied choir. Give it a chord progression, and it gives each voice in each chord an offset in cents from equal temperament. It balances pure thirds, fifths and sevenths against keeping held notes still, and never lets the choir drift further than you allow. It can plan chord by chord, or a whole phrase ahead, and can fix a note to a pitch pipe or an organ.
 
 Add it to a program with `stet add PATH/TO/THIS/FOLDER music/choir`.
 
@@ -40,7 +40,7 @@ demo/main.stet is a longer example, in which the choir meets its bound. Build it
 
 | Argument | What it is |
 |-|-|
-| `progression` | The chords. A note has a voice's name, a pitch in semitones such as a MIDI number, and whether it's held. Leave out a voice that's silent. A chord with no notes is a rest. |
+| `progression` | The chords. A note has a voice's name, a pitch in semitones such as a MIDI number, whether it's held, and any `fixed_offset`. Leave out a voice that's silent. A chord with no notes is a rest. |
 | `limits` | How far one voice (`max_offset`) and the choir as a whole (`max_drift`) may be from equal temperament, sharp or flat. A `max_offset` above a billion cents counts as a billion. |
 | `weigh` | How much it matters that two notes are pure. It's called once for each pair in each chord. A weight is finite, and 0 or more. |
 | `hold_weight` | How much it matters that a held note keeps its pitch, on the same scale. |
@@ -55,14 +55,21 @@ They return a `Tuning` for each chord. Cents are exact decimals with two places.
 | `given_up` | Each interval that has a weight above 0 and is past the tolerance, and how much too wide it is. |
 | `slides` | Each held note whose offset is more than the tolerance from its voice's in the chord before, whatever the hold weighs. A `Slide` has the position of the `note` in its chord, and the `cents` that it moved, with sharper positive. They're in the order of the chord's notes. |
 
-They fail with an `InvalidNote`, which names the chord and the voice, if a voice has two notes in one chord, or holds a note that it didn't sing in the chord just before. If there are several mistakes, it names the first.
+They fail with an `InvalidNote`, which names the chord, the voice and one of these mistakes. If there are several, it names the first, and looks at each of a chord's notes before its drift.
+
+| Mistake | What it is |
+|-|-|
+| `repeated_voice` | A voice has two notes in one chord. |
+| `nothing_to_hold` | A voice holds a note that it didn't sing in the chord just before. |
+| `fixed_past_max_offset` | A note is fixed further from equal temperament than `max_offset`. |
+| `fixed_past_max_drift` | A chord's fixed notes put its drift past `max_drift`, even with its other notes as far the other way as `max_offset` allows. It names the chord's first fixed note. |
 
 `interval_class(semitones)` reduces any interval, rising or falling, to a class from 0 to 11.
 
 ## Chord by chord, or ahead?
 `plan` is a choir that sings as it reads: it starts on pitch, sinks with each comma, and pays all at once when it meets the drift bound. `plan_ahead` is one that has rehearsed: it can start a phrase sharp, so that there's room to sink.
 
-- Choose `plan_ahead` if you can give the choir its starting pitch for each phrase. No phrase costs more that way, apart from rounding. But its first chord may be off pitch, or give up an interval, for the sake of a later one, and changing one chord can retune the whole phrase.
+- Choose `plan_ahead` if you can give the choir its starting pitch for each phrase, or fix a note to the pitch that you have. No phrase costs more that way, apart from rounding. But its first chord may be off pitch, or give up an interval, for the sake of a later one, and changing one chord can retune the whole phrase.
 - Choose `plan` if each phrase has to start on the given pitch, or if the chords that are already planned mustn't change as you add more.
 
 This is C, Am, Dm, G, C within 10 cents, in both ways:
@@ -114,12 +121,57 @@ Ahead: drifts [10.00, 1.91, 0.41, -8.45, -10.00], 0 given up
 
 A phrase begins at each chord that has notes and holds none of them. It goes on through each following chord that has a note marked as held, whatever the hold weighs. A rest is in no phrase. In both ways, a phrase is tuned exactly the same, whatever comes before or after it.
 
-Planned ahead, a phrase gets the offsets within the limits that have the lowest cost over all its chords. Of the tunings that cost the least, it gets the one with the least sum of squared offsets, which also settles a voice with no weighted interval, and a hold that weighs 0. So a phrase of one chord is tuned alike in both ways, to within rounding.
+Planned ahead, a phrase gets the offsets within the limits that have the lowest cost over all its chords, around any fixed notes. Of the tunings that cost the least, it gets the one with the least sum of squared offsets, which also settles a voice with no weighted interval, and a hold that weighs 0. So a phrase of one chord is tuned alike in both ways, to within rounding.
 
 ## Held notes
 With `plan`, the choir returns to pitch where nothing is held. A chord that has notes, none of them marked as held, gets exactly the offsets that it would get, with the same weights and limits, if it opened the piece. That goes for a chord after a rest, and for one that strikes the same notes again or passes them to other voices. So to keep a pitch, mark it as held.
 
 A chord with a note marked as held is tuned from the chord before it, and carries that chord's drift on even if `hold_weight` is 0. The drift bound applies to a solo too, so a note that's held alone slides if it's past `max_drift`.
+
+## Fixed notes
+A pitch pipe, an organ or a bell can't retune. Give a note a `fixed_offset`, and in both ways of planning it's sung at exactly that many cents from equal temperament, whatever the weights. That's 0 for a pitch pipe, and 7.85 for an organ at A = 442. The other notes are tuned around it, at the lowest cost.
+
+Here the basses take their first note from a pitch pipe. Without it, they'd be asked to start 6.84 cents sharp.
+
+```stet
+import music/choir { Chord, Limits, Note }
+
+const pitch_pipe: choir.Cents = 0
+
+fn main() {
+  c_major = Chord {
+    notes: [
+      Note { voice: "bass", pitch: 48, fixed_offset: pitch_pipe },
+      Note { voice: "tenor", pitch: 55 },
+      Note { voice: "alto", pitch: 64 },
+    ],
+  }
+
+  a_minor = Chord {
+    notes: [
+      Note { voice: "bass", pitch: 45 },
+      Note { voice: "tenor", pitch: 60 },
+      Note { voice: "alto", pitch: 64, is_held: true },
+    ],
+  }
+
+  limits = Limits { max_offset: 30, max_drift: 10 }
+  for tuned in choir.plan_ahead([c_major, a_minor], limits, choir.standard_weight) {
+    Console.print("{tuned.offsets}, drift {tuned.drift}, {tuned.given_up.size} given up")
+  }
+}
+```
+```
+[0.00, 1.96, -13.69], drift -3.91, 0 given up
+[-15.64, 0.00, -13.69], drift -9.78, 0 given up
+```
+
+- Any number of a chord's notes may be fixed. They count in its drift, and their intervals are weighed and listed as given up, even between two fixed notes.
+- A note is fixed in its own chord alone. If it's held into the next, it's an ordinary held note there, unless it's fixed there too.
+- A note that's both held and fixed is sung at its fixed offset, and is listed as a slide if that moves it by more than the tolerance.
+- Fixing a note doesn't begin or end a phrase. With `plan_ahead`, the phrase's earlier chords prepare for it, and with `plan` they don't.
+
+**The limits apply to fixed notes too, so leave room for your instrument.** The other voices go as far as `max_offset` to keep the drift within its bound, whatever that gives up. If even that isn't enough, or a note is fixed past `max_offset`, the progression is refused. So a solo with an organ at A = 442 needs both limits to be at least 7.85.
 
 ## Weights
 `standard_weight` uses this table. An interval that's wider than an octave counts as the one inside it, so an octave is a unison.
@@ -156,9 +208,12 @@ With `plan_ahead`, weights count across a phrase, so a chord that weighs more is
 
 `plan_ahead` takes about a twentieth of a second for a phrase of 1,000 four-voice chords with the limits pressing on most of them, and a quarter of a second for 20,000 in phrases of ten. The slowest such phrase that was found, with very uneven weights over pedal notes, took about a second and a half. A phrase of 1,000 chords of forty voices can take 15 seconds.
 
+Both take about as long with fixed notes as without.
+
 ## What's proved
 For both `plan` and `plan_ahead`, whatever weights the callback gives:
-- A progression is refused only for the two mistakes above, and always for those. The refusal names the first of them, with the right chord and voice.
+- A progression is refused only for the four mistakes above, and always for those. The refusal names the first of them, with the right chord and voice.
+- Each fixed note has exactly its given offset. Fixed notes are never refused if any offsets at all could keep both them and the limits.
 - Every voice in every chord has exactly one offset, and none is past `max_offset`.
 - No chord's drift is past `max_drift`, either as it's reported or as the exact mean of its offsets. Apart from a rest's, the reported drift is that mean to the nearest hundredth of a cent.
 - A rest keeps the drift of the chord before it, and one that opens the piece has a drift of 0.
@@ -182,6 +237,8 @@ A weight that's negative or isn't finite panics where your code makes it, as doe
 
 ## What's only tested
 - That the offsets have the lowest cost, so that no interval is given up and no held note moved for nothing. The proofs above would allow a plan in equal temperament that owned up to every loss. The helpers that find a chord's pairs of notes and its held notes are proved, but not that the search is given those, or what it makes of them. Plans are compared with an independent model, on random progressions, with both ordinary and huge weights.
+- That the other notes are tuned around the fixed ones at the lowest cost. The model's random progressions are each tried with fixed notes and without.
+- That a progression with no fixed note gets exactly the plan that it got before notes could be fixed. A test has a digest of those plans for 200 random pieces, in each way of planning.
 - That a phrase that's planned ahead has the lowest cost, costs no more than it does chord by chord, and is the nearest to equal temperament of those that cost as little.
 - That a phrase is tuned exactly the same, whatever comes before or after it. It's proved that `plan_ahead`'s search is shown each phrase by itself, but not that a phrase is described to it, or rounded, alike wherever it stands.
 - That the table of pure intervals and the standard weights are those above. A test reads them from this page.
@@ -190,4 +247,4 @@ A weight that's negative or isn't finite panics where your code makes it, as doe
 - That a chord's offsets don't depend on the key or the tolerance, or with `plan` on later chords.
 - That the choir doesn't creep while it repeats an interval or holds a pedal note. With `plan`, around a cycle of chords that each hold a note, rounding can move it by about a hundredth of a cent a lap, within the bound.
 
-The first two times above for each planner are measured by test/large.stet, when it's built with `stet build`, and the others were measured by hand. That script fails if either of `plan_ahead`'s reaches 5 seconds. No proof or test limits the rest.
+The first two times above for each planner are measured by test/large.stet, with fixed notes and without, when it's built with `stet build`, and the others were measured by hand. That script fails if either of `plan_ahead`'s reaches 5 seconds. No proof or test limits the rest.

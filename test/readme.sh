@@ -12,8 +12,8 @@ block() {
   awk -v wanted="$1" '/^```/ { fences++; next } fences == 2 * wanted - 1' "$package/README.md"
 }
 
-if [ "$(grep -c '^```' README.md)" -ne 10 ]; then
-  echo "README.md should have three examples and two outputs. Have this script run any new one." >&2
+if [ "$(grep -c '^```' README.md)" -ne 14 ]; then
+  echo "README.md should have four examples and three outputs. Have this script run any new one." >&2
   exit 1
 fi
 
@@ -21,19 +21,19 @@ stet new "$work/app" tool empty
 cd "$work/app"
 stet add "$package" music/choir
 
-# The first two examples are whole programs, and the block after each is what it prints.
-for example in 1 3; do
+# The first three examples are whole programs, and the block after each is what it prints.
+for example in 1 3 5; do
   block "$example" > src/main.stet
   block $((example + 1)) > "$work/expected"
   stet run > "$work/printed"
   diff "$work/expected" "$work/printed"
 done
 
-# The third uses the first one's chords and limits, so it goes at the end of that main. Both triads
+# The fourth uses the first one's chords and limits, so it goes at the end of that main. Both triads
 # can be pure, so its weights have to give the same plan.
 {
   block 1 | sed '$d'
-  block 5 | sed 's/^/  /'
+  block 7 | sed 's/^/  /'
   echo '  Console.print("{tunings == choir.plan([c_major, a_minor], limits, choir.standard_weight)}")'
   echo '}'
 } > src/main.stet
