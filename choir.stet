@@ -86,13 +86,13 @@ pub fn plan(
     drift = starting_drift(chord, ties, tunings)
     var tuned = tune(chord.fixed_offsets(), wishes, holds, drift, limits, tolerance)
     tuned.slides = slides_of(ties, before, tuned.offsets, tolerance)
+    prove tuned.reports_losses(progression, at, weigh, tolerance)
     proof slides.ties_give_slides(
       tuned.slides, ties, progression, at, before, tuned.offsets, tolerance,
     )
     prove if score.is_struck_afresh(chord) { holds.is_empty() and drift == 0 }
     prove if score.is_struck_afresh(chord) { tuned.slides.is_empty() }
     prove tuned.ignores_the_past(progression, at, limits, weigh, tolerance)
-    prove tuned.reports_losses(progression, at, weigh, tolerance)
     tunings.push(tuned)
   }
 

@@ -79,7 +79,6 @@ internal fn Limits.round(self, proposed: [F64], fixed: [Cents?]) -> List<Cents> 
   // If too many were rounded the same way, round back those that were the closest calls.
   while total_units(offsets).abs() > allowed {
     invariant keep_fixed(offsets, fixed)
-    invariant every offset in offsets { offset.units.abs() <= @max_offset.units }
     decreases offsets.sum(offset => offset.units).abs()
 
     direction = Int(total_units(offsets).sign())

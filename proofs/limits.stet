@@ -6,7 +6,10 @@ pub proof fn any_tuning_shows_room(limits: Limits, offsets: [Cents], fixed: [Cen
   require keep_fixed(offsets, fixed), limits.allow(offsets)
   claim limits.have_room_for(fixed)
 
+  // With its free voices all at the flat limit, the chord would be no sharper than it is.
   compare_totals(offsets, fixed, -limits.max_offset.units)
+
+  // Nor would it be any flatter with them all at the sharp limit.
   compare_totals(offsets, fixed, limits.max_offset.units)
 }
 
