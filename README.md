@@ -211,6 +211,8 @@ With `plan_ahead`, weights count across a phrase, so a chord that weighs more is
 Both take about as long with fixed notes as without.
 
 ## What's proved
+It's proved that a plan keeps your limits and fixed notes, and reports what it gives up. That it's as well tuned as it could be is only tested.
+
 For both `plan` and `plan_ahead`, whatever weights the callback gives:
 - A progression is refused only for the four mistakes above, and always for those. The refusal names the first of them, with the right chord and voice.
 - Each fixed note has exactly its given offset. Fixed notes are never refused if any offsets at all could keep both them and the limits.
@@ -220,11 +222,11 @@ For both `plan` and `plan_ahead`, whatever weights the callback gives:
 - `given_up` has exactly the intervals that weigh more than 0 and are past the tolerance, once each and with their real errors. An error is measured from the package's table of pure intervals, in hundredths of a cent.
 - `slides` has exactly the held notes that move by more than the tolerance, once each, in order and with their real slides.
 - Planning finishes, if the callback does and memory doesn't run out.
-- Planning doesn't panic, unless the callback does or the check below fails.
+- Planning doesn't panic, unless the callback does or the check on floats in the next section fails.
 
 For `plan`, it's also proved that a chord that has notes and holds none of them gets the same offsets and drift as it would, with the same weights and limits, at the opening of a piece.
 
-The prover checks each planner only for the callbacks that it's shown, so proved.stet shows it one that may answer anything. For `given_up` and the return to pitch, it shows it any table of weights instead. That covers every callback as long as each interval is asked about once, which is only tested.
+That rule and the one on `given_up` are proved for a callback that always gives an interval the same weight. They hold for any other callback too as long as it's asked about each interval just once, which is only tested. The proofs for all callbacks are in proved.stet.
 
 It's also proved that `interval_class` always returns a class from 0 to 11, which is a whole number of octaves from its argument.
 
@@ -236,15 +238,15 @@ Every call checks that the search's floats are finite and fit in `Cents`, and wo
 A weight that's negative or isn't finite panics where your code makes it, as does a negative limit or tolerance.
 
 ## What's only tested
-- That the offsets have the lowest cost, so that no interval is given up and no held note moved for nothing. The proofs above would allow a plan in equal temperament that owned up to every loss. The helpers that find a chord's pairs of notes and its held notes are proved, but not that the search is given those, or what it makes of them. Plans are compared with an independent model, on random progressions, with both ordinary and huge weights.
+- That the offsets have the lowest cost, so that no interval is given up and no held note moved for nothing. The proofs above would allow a plan that ignored the weights and the held notes, as long as it listed every loss and slide. Plans are compared with an independent model, on random progressions, with both ordinary and huge weights.
 - That the other notes are tuned around the fixed ones at the lowest cost. The model's random progressions are each tried with fixed notes and without.
 - That a progression with no fixed note gets exactly the plan that it got before notes could be fixed. A test has a digest of those plans for 200 random pieces, in each way of planning.
 - That a phrase that's planned ahead has the lowest cost, costs no more than it does chord by chord, and is the nearest to equal temperament of those that cost as little.
-- That a phrase is tuned exactly the same, whatever comes before or after it. It's proved that `plan_ahead`'s search is shown each phrase by itself, but not that a phrase is described to it, or rounded, alike wherever it stands.
+- That a phrase is tuned exactly the same, whatever comes before or after it. Only a phrase's first chord is proved to be, and only with `plan`. For `plan_ahead`, it's also only tested that phrases begin and end where this page says.
 - That the table of pure intervals and the standard weights are those above. A test reads them from this page.
 - That the examples on this page run, and print what it says, and that the package exports just the functions that it describes.
 - That with `plan`, a chord with a held note carries on the drift of the chord before it, whatever the hold weighs.
 - That a chord's offsets don't depend on the key or the tolerance, or with `plan` on later chords.
 - That the choir doesn't creep while it repeats an interval or holds a pedal note. With `plan`, around a cycle of chords that each hold a note, rounding can move it by about a hundredth of a cent a lap, within the bound.
 
-The first two times above for each planner are measured by test/large.stet, with fixed notes and without, when it's built with `stet build`, and the others were measured by hand. That script fails if either of `plan_ahead`'s reaches 5 seconds. No proof or test limits the rest.
+Nothing about speed is proved. Under "Speed", the first two times for each planner are measured by test/large.stet, on random pieces with fixed notes and without, when it's built with `stet build`. That script fails if either of `plan_ahead`'s reaches 5 seconds, but doesn't compare the times with fixed notes and without. The other times were measured by hand.
