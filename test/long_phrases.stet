@@ -1,6 +1,7 @@
 // Plans long phrases ahead, and checks their offsets and how long they take.
 
 import choir { Cents, Chord, Limits, Note, Tuning }
+import random
 
 // A row has a chord's pitches. A voice holds any note that it has in two chords running.
 type Piece { rows: List<List<Int>>, limits: Limits }
@@ -27,9 +28,7 @@ fn Piece.plan(self) -> (List<Tuning>, Duration) {
 fn Piece.plan_in(self, title: Str, allowed: Duration) -> List<Tuning> {
   (tunings, elapsed) = @plan()
   Console.print("{title} took {elapsed}")
-  if elapsed >= allowed {
-    panic("{title} took {elapsed}, and should take under {allowed}")
-  }
+  if elapsed >= allowed { panic("planning ahead is too slow") }
 
   tunings
 }
@@ -37,7 +36,9 @@ fn Piece.plan_in(self, title: Str, allowed: Duration) -> List<Tuning> {
 // A figure may be a hundredth or two out by rounding.
 fn check_begins(tuned: Tuning, expected: [Cents]) {
   is_near = every voice, cents in expected { (tuned.offsets[voice] - cents).abs() <= 0.02 }
-  if not is_near { panic("{tuned.offsets} should begin with {expected}") }
+  if is_near { return }
+  Console.print("{tuned.offsets} should begin with {expected}")
+  panic("a chord has the wrong offsets")
 }
 
 fn times_over(row: [Int], count: Size) -> List<Int> {
@@ -58,4 +59,54 @@ fn check_no_drift() {
   check_begins(long[19_999], [-7.33, 8.31, -7.33, 6.35])
 }
 
-fn main() { check_no_drift() }
+// Voices a triad in C major.
+fn random_triad(edit rng: random.Rng) -> List<Int> {
+  scale = [0, 2, 4, 5, 7, 9, 11]
+  root = rng.below(7)
+  [43, 52, 60, 67].map(lowest => {
+    lowest + (scale[(root + 2 * rng.below(3)) % 7] - lowest).floor_mod(12)
+  })
+}
+
+// Goes round a few triads, and sings each for one chord, for several or for most of the piece.
+// Unlike random notes, that has many chords meet their limits alike.
+fn random_rows(edit rng: random.Rng, length: Size) -> List<List<Int>> {
+  var lap = List<List<Int>>()
+  for _ in 0..2 + rng.below(3) {
+    var triad = random_triad(edit rng)
+
+    // Each triad holds a note from the one before it, and the last may pass one to the first.
+    while lap.last() is some(before) and (every voice, pitch in triad { before[voice] != pitch }) {
+      triad = random_triad(edit rng)
+    }
+
+    lap.grow_by([1, 1, 1, 3, 50, length][rng.below(6)], triad)
+  }
+
+  List.filled_by(length, at => lap[at % lap.size])
+}
+
+// The two pieces of each pair are timed in turn, so that a busy machine slows both alike.
+fn check_about_as_long(title: Str, draw: fn(edit random.Rng) -> (Piece, Piece)) {
+  var rng = random.new(1), before = 0s, after = 0s
+  for _ in 0..100 {
+    (plain, changed) = draw(edit rng)
+    before += plain.plan().1
+    after += changed.plan().1
+  }
+
+  Console.print("Random phrases took {after} with {title}, and {before} without")
+  if after > before * 3 { panic("the two should take about as long") }
+}
+
+fn check_any_chords_with_no_drift() {
+  check_about_as_long("a drift bound of 0", (edit rng) => {
+    rows = random_rows(edit rng, 2_000)
+    (Piece { rows, limits: within(0.01) }, Piece { rows, limits: within(0) })
+  })
+}
+
+fn main() {
+  check_any_chords_with_no_drift()
+  check_no_drift()
+}
