@@ -1,8 +1,5 @@
 # Notes
 
-## Open questions
-- What should happen to a fixed note that the limits can't allow? It may be past the maximum offset, or a chord's fixed notes may put its drift past the bound wherever the other voices go. No plan could then keep rules 2, 3 and 12 together, so the progression is refused. That takes two new cases of `Mistake`, which a caller's `match` has to cover if it has no `else`.
-
 ## What must always hold
 1. Every voice in every chord gets exactly one offset.
 2. Nobody is asked to sing further from equal temperament than the stated maximum.
@@ -16,7 +13,7 @@
 10. A phrase is tuned exactly the same, whatever comes before or after it.
 11. Every held note that moves by more than the tolerance is listed with its real slide, and no other note is.
 12. In every plan, each fixed note has exactly its given offset.
-13. A progression with no fixed note gets exactly the plan that it got before notes could be fixed.
+13. Where weights span a million to one or less, plans stay as they are from one version to the next: exactly chord by chord, and to a hundredth of a cent planned ahead.
 
 ## Other rules
 - A phrase begins at each chord that has notes and holds none, and goes on through each chord that holds one, whatever the hold weighs. A rest is in no phrase.

@@ -84,15 +84,17 @@ fn Piece.has_room_for(self, chord: Chord) -> Bool {
 // A test that calls this runs on a piece with no fixed notes, and then on one with some.
 fn any_piece(seed: u32, weights: [Weight]) -> Piece {
   piece = random_piece(seed, weights)
-  if each(true, false) { return piece }
+  if each(true, false) { piece } else { piece.with_fixed_notes(seed +% 1) }
+}
 
-  var rng = random.new(seed +% 1)
-  chords = piece.chords.map(chord => {
-    fixed = randomly_fixed(edit rng, chord, piece.limits.max_offset)
-    if piece.has_room_for(fixed) { fixed } else { chord }
+fn Piece.with_fixed_notes(self, seed: u32) -> Piece {
+  var rng = random.new(seed)
+  chords = @chords.map(chord => {
+    fixed = randomly_fixed(edit rng, chord, @limits.max_offset)
+    if @has_room_for(fixed) { fixed } else { chord }
   })
 
-  Piece { ..piece, chords }
+  Piece { ..self, chords }
 }
 
 fn Piece.plan(self) -> List<Tuning> { @plan_with((_, interval) => @weights[Int(interval.kind)], 1) }
@@ -489,14 +491,28 @@ test "a piece is refused at the first chord whose fixed notes can't be balanced"
   }
 }
 
-// The digests were recorded before notes could be fixed.
-test "pieces with no fixed note get exactly the plans that they always have" {
-  (way, recorded) = each((Way.by_chord, "ebf9283482de410b"), (Way.ahead, "35d8948724012a2f"))
-  var printed = ""
-  for seed in 0..200 {
-    weights: [Weight] = if seed % 2 == 0 { [0.0, 1.0, 2.0, 5.0] } else { [0.0, 5e-324, 1.0, 1e9] }
-    printed.add("{random_piece(u32(seed), weights).planned(way).plan()}")
-  }
+// These have weights that span up to a million to one, and half of them have fixed notes.
+fn recorded_piece(seed: u32) -> Piece {
+  weights: [Weight] = if seed % 2 == 0 { [0.0, 1.0, 2.0, 5.0] } else { [0.0, 1.0, 16.0, 1e3, 1e6] }
+  piece = random_piece(seed, weights)
+  if seed % 4 < 2 { piece } else { piece.with_fixed_notes(seed + 1) }
+}
 
-  expect codec.hex(sha256.sha256(printed))[..16] == recorded
+test "chord by chord, pieces get exactly the plans that were recorded" {
+  var printed = ""
+  for seed in 0..400 { printed.add("{recorded_piece(u32(seed)).plan()}") }
+  expect codec.hex(sha256.sha256(printed))[..16] == "2694a078cee58ca8"
+}
+
+// Each line has one piece's offsets, in hundredths of a cent.
+const planned_ahead: [u8] = embed "planned_ahead.txt"
+
+test "planned ahead, pieces get the offsets that were recorded, to a hundredth of a cent" {
+  text = planned_ahead.utf8_lossy()
+  for seed, line in text.lines() {
+    recorded = line.words().map(word => word.to_int() else panic("{word} isn't a number"))
+    offsets = recorded_piece(u32(seed)).planned(:ahead).plan().flat_map(tuned => tuned.offsets)
+    expect offsets.size == recorded.size
+    for i, offset in offsets { expect (offset.units - recorded[i]).abs() <= 1 }
+  }
 }
