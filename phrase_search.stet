@@ -50,7 +50,7 @@ fn descend(cost: PhraseCost, limits: [F64]) -> List<F64> {
 
   curvature = cost.curvature()
   var cents = starting_point(cost, limits)
-  var pins = List.filled_by(cost.places, place => first_pin(cost.fixed[place]))
+  var pins = first_pins(cost, limits)
   var batch = Size(1), max_batch = cost.spans.size
   var settled = Set<List<Pin>>(), is_wary = false
   loop {
@@ -86,6 +86,17 @@ fn descend(cost: PhraseCost, limits: [F64]) -> List<F64> {
     if pulled.is_empty() { return cents }
     for place in pulled.first_items(if is_wary { 1 } else { pulled.size }) { pins[place] = :free }
   }
+}
+
+// A place whose limit is 0 is at both its limits, so it's fixed. If it were pinned at just one, it
+// would be let go whenever it pressed on the other.
+fn first_pins(cost: PhraseCost, limits: [F64]) -> List<Pin> {
+  proved require limits.size == cost.places
+  claim result.size == cost.places
+
+  List.filled_by(cost.places, place => {
+    if limits[place] == 0.0 { Pin.fixed } else { first_pin(cost.fixed[place]) }
+  })
 }
 
 // Returns a tuning that's within the limits. The free voices are in equal temperament, unless
@@ -160,7 +171,8 @@ fn newton_step(cost: PhraseCost, take equations: Skyline, cents: [F64], pins: [P
       if pins[voice] != :free { equations.add(voice, voice, stiff) }
     }
 
-    if pins[span.total] == :free { equations.add(span.total, span.total, -stiff) }
+    give = if pins[span.total] == :free { stiff } else { 1.0 / stiff }
+    equations.add(span.total, span.total, -give)
   }
 
   // The unknown is a move for a voice, and a push for a total. Its spring gives the other.
