@@ -1,21 +1,29 @@
 // Plans long phrases ahead, and checks their offsets and how long they take.
 
-import choir { Cents, Chord, Limits, Note, Tuning }
+import choir { Cents, Chord, Limits, Note, Slide, Tuning }
 import random
 
 // A row has a chord's pitches. A voice holds any note that it has in two chords running.
-type Piece { rows: List<List<Int>>, limits: Limits }
+type Piece { rows: List<List<Int>>, limits: Limits, fixed: List<FixedNote> = [] }
+type FixedNote { at: Size, voice: Size, offset: Cents }
 
 fn within(max_drift: choir.Limit) -> Limits { Limits { max_offset: 30, max_drift } }
 
 fn Piece.chords(self) -> List<Chord> {
-  List.filled_by(@rows.size, at => Chord {
+  var chords = List.filled_by(@rows.size, at => Chord {
     notes: List.filled_by(@rows[at].size, voice => Note {
       voice: "{voice}",
       pitch: @rows[at][voice],
       is_held: at > 0 and @rows[at - 1][voice] == @rows[at][voice],
     }),
   })
+
+  for FixedNote { at, voice, offset } in @fixed { chords[at].notes[voice].fixed_offset = offset }
+  chords
+}
+
+fn Piece.starting_at(self, offset: Cents) -> Piece {
+  Piece { ..self, fixed: [FixedNote { at: 0, voice: 0, offset }] }
 }
 
 fn Piece.plan(self) -> (List<Tuning>, Duration) {
@@ -57,6 +65,39 @@ fn check_no_drift() {
   check_begins(long[0], [4.39, -11.66, 2.26, 5.00])
   check_begins(long[1], [-7.12, 8.42, -7.12, 5.83])
   check_begins(long[19_999], [-7.33, 8.31, -7.33, 6.35])
+}
+
+// C, A minor, D minor and G. Sung purely, each lap sinks by a comma.
+const comma_pump = [[48, 55, 64, 72], [45, 57, 64, 72], [50, 57, 65, 74], [43, 55, 71, 74]]
+
+fn check_fixed_first_note() {
+  laps = List.filled_by(20_001, at => times_over(comma_pump[at % 4], 1))
+  sinking = Piece { rows: laps, limits: within(5) }.starting_at(0).plan_in("A sinking phrase", 2s)
+  check_begins(sinking[0], [0, 3.90, -9.29, 2.64])
+  check_begins(sinking[20_000], [-1.94, -0.66, -15.46, -1.94])
+
+  triad = Piece { rows: List.filled(20_000, [48, 55, 64]), limits: within(0) }
+  held = triad.starting_at(7.85).plan_in("A held triad", 2s)
+  check_begins(held[0], [7.85, 4.44, -12.29])
+  check_begins(held[1], [5.84, 5.31, -11.15])
+  check_begins(held[19_999], [3.91, 5.87, -9.78])
+  slides = [Slide { note: 0, cents: -2.01 }, Slide { note: 2, cents: 1.14 }]
+  if held.flat_map(tuned => tuned.slides) != slides or held[1].slides != slides {
+    panic("only the outer voices should slide, and only in the second chord")
+  }
+
+  tutti: List<Int> = [
+    48, 52, 52, 60, 52, 60, 72, 72, 72, 76, 67, 79, 64, 60, 67, 76, 67, 55, 60, 52, 55, 72, 60, 60,
+  ]
+
+  rows = List.filled(1_000, tutti)
+  wide = Piece { rows, limits: within(0) }.starting_at(0).plan_in("A held tutti", 5s)
+  check_begins(wide[0], [0, -9.85, -9.85, 3.52])
+  check_begins(wide[999], [3.50, -10.18, -10.18, 3.50])
+
+  if [sinking, held, wide].map(tunings => tunings[0].offsets[0]) != [0, 7.85, 0] {
+    panic("a fixed offset should be exact")
+  }
 }
 
 // Voices a triad in C major.
@@ -109,4 +150,5 @@ fn check_any_chords_with_no_drift() {
 fn main() {
   check_any_chords_with_no_drift()
   check_no_drift()
+  check_fixed_first_note()
 }
