@@ -109,22 +109,20 @@ fn random_triad(edit rng: random.Rng) -> List<Int> {
   })
 }
 
-// Goes round a few triads, and sings each for one chord, for several or for most of the piece.
+// Goes round a few triads in one phrase, and sings each for one chord, for several or to the end.
 // Unlike random notes, that has many chords meet their limits alike.
 fn random_rows(edit rng: random.Rng, length: Size) -> List<List<Int>> {
-  var lap = List<List<Int>>()
-  for _ in 0..2 + rng.below(3) {
-    var triad = random_triad(edit rng)
-
-    // Each triad holds a note from the one before it, and the last may pass one to the first.
-    while lap.last() is some(before) and (every voice, pitch in triad { before[voice] != pitch }) {
-      triad = random_triad(edit rng)
+  loop {
+    triads = List.filled_by(2 + rng.below(3), _ => random_triad(edit rng))
+    is_one_phrase = every at, triad in triads {
+      any voice, pitch in triad { triads[(at + 1) % triads.size][voice] == pitch }
     }
 
-    lap.grow_by([1, 1, 1, 3, 50, length][rng.below(6)], triad)
+    if not is_one_phrase { continue }
+    repeats: List<Size> = if rng.below(3) == 0 { [1, 3, 50, length] } else { [1] }
+    lap = triads.flat_map(triad => List.filled(repeats[rng.below(repeats.size)], triad))
+    return List.filled_by(length, at => lap[at % lap.size])
   }
-
-  List.filled_by(length, at => lap[at % lap.size])
 }
 
 // The two pieces of each pair are timed in turn, so that a busy machine slows both alike.
@@ -147,7 +145,50 @@ fn check_any_chords_with_no_drift() {
   })
 }
 
+// Fixes up to three notes, at either end of the piece or anywhere between.
+fn Piece.randomly_fixed(self, edit rng: random.Rng) -> Piece {
+  fixed = List.filled_by(1 + rng.below(3), _ => FixedNote {
+    at: [0, @rows.size - 1, rng.below(@rows.size)][rng.below(3)],
+    voice: rng.below(@rows[0].size),
+    offset: min([Cents(0), 7.85][rng.below(2)], @limits.max_offset),
+  })
+
+  Piece { ..self, fixed }
+}
+
+fn random_drift(edit rng: random.Rng) -> choir.Limit { Cents.units(max(rng.below(1_100) - 99, 0)) }
+
+fn check_any_fixed_notes() {
+  check_about_as_long("fixed notes", (edit rng) => {
+    piece = Piece { rows: random_rows(edit rng, 2_000), limits: within(random_drift(edit rng)) }
+    (piece, piece.randomly_fixed(edit rng))
+  })
+}
+
+// A phrase is solved just once if no limit presses on it, so that's the measure of any other
+// limits. A busy machine can only add time, so a piece that seems slow gets two more tries.
+fn Piece.check_no_stall(self) {
+  roomy = Piece { ..self, limits: Limits { max_offset: 1_000_000, max_drift: 1_000_000 } }
+  for _ in 0..3 {
+    (once, elapsed) = (roomy.plan().1, @plan().1)
+    if elapsed < once * 50 { return }
+    Console.print("A phrase took {elapsed}, and {once} with room to spare")
+  }
+
+  panic("planning ahead has stalled")
+}
+
+fn check_no_fixed_note_stalls() {
+  var rng = random.new(2)
+  for _ in 0..500 {
+    piece = Piece { rows: random_rows(edit rng, 2_000), limits: within(random_drift(edit rng)) }
+    piece.randomly_fixed(edit rng).check_no_stall()
+  }
+}
+
 fn main() {
+  check_no_fixed_note_stalls()
+  check_any_fixed_notes()
   check_any_chords_with_no_drift()
   check_no_drift()
   check_fixed_first_note()
