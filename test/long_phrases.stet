@@ -1,10 +1,18 @@
 // Plans long phrases ahead, and checks their offsets and how long they take.
 
-import choir { Cents, Chord, Limits, Note, Slide, Tuning }
+import choir { Cents, Chord, Limits, Note, Slide, Tuning, Weight }
 import random
 
 // A row has a chord's pitches. A voice holds any note that it has in two chords running.
-type Piece { rows: List<List<Int>>, limits: Limits, fixed: List<FixedNote> = [] }
+type Piece {
+  rows: List<List<Int>>,
+  limits: Limits,
+  fixed: List<FixedNote> = [],
+  weights: Weights = :standard,
+  hold_weight: Weight = 16.0,
+}
+
+type Weights = standard | equal
 type FixedNote { at: Size, voice: Size, offset: Cents }
 
 fn within(max_drift: choir.Limit) -> Limits { Limits { max_offset: 30, max_drift } }
@@ -29,7 +37,13 @@ fn Piece.starting_at(self, offset: Cents) -> Piece {
 fn Piece.plan(self) -> (List<Tuning>, Duration) {
   chords = @chords()
   started = Clock.monotonic()
-  tunings = choir.plan_ahead(chords, @limits, choir.standard_weight)
+  tunings = choir.plan_ahead(
+    chords,
+    @limits,
+    (_, interval) => if @weights == :equal { 1.0 } else { interval.kind.standard_weight },
+    @hold_weight,
+  )
+
   (tunings, Clock.monotonic() - started)
 }
 
@@ -42,8 +56,8 @@ fn Piece.plan_in(self, title: Str, allowed: Duration) -> List<Tuning> {
 }
 
 // A figure may be a hundredth or two out by rounding.
-fn check_begins(tuned: Tuning, expected: [Cents]) {
-  is_near = every voice, cents in expected { (tuned.offsets[voice] - cents).abs() <= 0.02 }
+fn check_begins(tuned: Tuning, expected: [Cents], tolerance: Cents = 0.02) {
+  is_near = every voice, cents in expected { (tuned.offsets[voice] - cents).abs() <= tolerance }
   if is_near { return }
   Console.print("{tuned.offsets} should begin with {expected}")
   panic("a chord has the wrong offsets")
@@ -98,6 +112,50 @@ fn check_fixed_first_note() {
   if [sinking, held, wide].map(tunings => tunings[0].offsets[0]) != [0, 7.85, 0] {
     panic("a fixed offset should be exact")
   }
+}
+
+// `recorded` has the lowest four offsets of some chords, and the other voices double those.
+fn check_forty_voices(
+  max_offset: choir.Limit,
+  weights: Weights,
+  hold_weight: Weight,
+  recorded: [(Int, [Cents; 4])],
+) {
+  rows = List.filled_by(1_000, at => times_over(comma_pump[at / 50 % 4], 10))
+  piece = Piece { rows, limits: Limits { max_offset, max_drift: 1 }, weights, hold_weight }
+  tunings = piece.plan_in("Forty voices with {weights} weights and a hold of {hold_weight}", 15s)
+  keeps_limits = tunings.all(tuned => {
+    tuned.offsets.all(offset => offset.abs() <= max_offset) and tuned.offsets.sum().abs() <= 40
+  })
+
+  if not keeps_limits { panic("the plan breaks a limit") }
+  for (at, offsets) in recorded {
+    check_begins(tunings[at], List.filled_by(40, voice => offsets[voice % 4]), tolerance: 0.01)
+  }
+}
+
+fn check_tight_limits() {
+  check_forty_voices(4, :standard, 1e6, [
+    (0, [1.56, 2.91, -4, 3.52]),
+    (99, [-2.30, -2.17, -3.52, 4]),
+    (149, [-3.20, -2.14, 4, -0.19]),
+    (500, [-3.21, -2.18, 4, -0.87]),
+    (999, [1.93, 1.93, -4, 0.22]),
+  ])
+
+  check_forty_voices(2, :equal, 16.0, [
+    (0, [2, 2, -2, 2]),
+    (99, [-2, -2, -2, 2]),
+    (500, [-2, -2, 2, -2]),
+    (999, [2, 2, -2, 2]),
+  ])
+
+  check_forty_voices(2, :equal, 1e6, [
+    (0, [2, 2, -2, 2]),
+    (149, [-2, -2, 2, 0.32]),
+    (500, [-2, -2, 2, 0.08]),
+    (999, [2, 2, -2, 0.58]),
+  ])
 }
 
 // Voices a triad in C major.
@@ -187,6 +245,7 @@ fn check_no_fixed_note_stalls() {
 }
 
 fn main() {
+  check_tight_limits()
   check_no_fixed_note_stalls()
   check_any_fixed_notes()
   check_any_chords_with_no_drift()
