@@ -167,9 +167,9 @@ fn random_triad(edit rng: random.Rng) -> List<Int> {
   })
 }
 
-// Goes round a few triads in one phrase, and sings each for one chord, for several or to the end.
-// Unlike random notes, that has many chords meet their limits alike.
-fn random_rows(edit rng: random.Rng, length: Size) -> List<List<Int>> {
+// Goes round a few triads in one phrase. Each is sung `usual` times, or in some pieces anything
+// from once to the end. Unlike random notes, that has many chords meet their limits alike.
+fn random_rows(edit rng: random.Rng, length: Size, usual: Size = 1) -> List<List<Int>> {
   loop {
     triads = List.filled_by(2 + rng.below(3), _ => random_triad(edit rng))
     is_one_phrase = every at, triad in triads {
@@ -177,7 +177,7 @@ fn random_rows(edit rng: random.Rng, length: Size) -> List<List<Int>> {
     }
 
     if not is_one_phrase { continue }
-    repeats: List<Size> = if rng.below(3) == 0 { [1, 3, 50, length] } else { [1] }
+    repeats: List<Size> = if rng.below(3) == 0 { [1, 3, 50, length] } else { [usual] }
     lap = triads.flat_map(triad => List.filled(repeats[rng.below(repeats.size)], triad))
     return List.filled_by(length, at => lap[at % lap.size])
   }
@@ -244,7 +244,23 @@ fn check_no_fixed_note_stalls() {
   }
 }
 
+fn check_no_tight_limit_stalls() {
+  var rng = random.new(3)
+  for _ in 0..100 {
+    sections = Size(1 + rng.below(4))
+    piece = Piece {
+      rows: random_rows(edit rng, 1_000, usual: 50).map(row => times_over(row, sections)),
+      limits: Limits { max_offset: Cents(rng.below(7)), max_drift: Cents(rng.below(4)) },
+      weights: Weights.all[rng.below(2)],
+      hold_weight: [1e-3, 16.0, 1e3, 1e6, 1e300][rng.below(5)],
+    }
+
+    piece.check_no_stall()
+  }
+}
+
 fn main() {
+  check_no_tight_limit_stalls()
   check_tight_limits()
   check_no_fixed_note_stalls()
   check_any_fixed_notes()
