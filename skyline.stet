@@ -1,7 +1,7 @@
 // Solves symmetric linear equations in which each unknown is only tied to those near it. The time
 // grows with the number of unknowns, and not with its cube as in cholesky.stet.
 
-import ./wide { Wide }
+import ./wide { Remainder, Wide }
 
 // `rows[i][gap]` is the entry in row i and column i - gap. Those further from the diagonal are 0.
 pub type Skyline { pub readonly rows: List<List<Wide>> }
@@ -36,9 +36,9 @@ pub fn Skyline.solve(take self, product: [Wide]) -> List<Wide> {
 
   var solution = copy product
   for i, row in @rows {
-    for gap in 1..row.size {
-      solution[i] = solution[i].minus(row[gap].times(solution[i - gap]))
-    }
+    var rest = Remainder(solution[i])
+    for gap in reverse 1..row.size { rest.subtract(row[gap], solution[i - gap]) }
+    solution[i] = rest.value()
   }
 
   for i, row in @rows { solution[i] = solution[i].times(row[0]) }
@@ -57,22 +57,25 @@ fn Skyline.factor(edit self) {
 
   for i in 0..@rows.size {
     width = @rows[i].size
+    for gap in reverse 1..width { @rows[i][gap] = eliminated(@rows[i][gap..], @rows[i - gap]) }
+
+    var pivot = Remainder(@rows[i][0])
     for gap in reverse 1..width {
-      var entry = @rows[i][gap]
-      for further in 1..min(width - gap, @rows[i - gap].size) {
-        entry = entry.minus(@rows[i][gap + further].times(@rows[i - gap][further]))
-      }
-
-      @rows[i][gap] = entry
-    }
-
-    var pivot = @rows[i][0]
-    for gap in 1..width {
       ratio = @rows[i][gap].times(@rows[i - gap][0])
-      pivot = pivot.minus(ratio.times(@rows[i][gap]))
+      pivot.subtract(ratio, @rows[i][gap])
       @rows[i][gap] = ratio
     }
 
-    @rows[i][0] = pivot.reciprocal()
+    @rows[i][0] = pivot.value().reciprocal()
   }
+}
+
+// Returns a row's first entry, less the products of its others with those of an earlier row. It
+// begins furthest from the diagonal, since the nearest entries have only just been worked out.
+fn eliminated(row: [Wide], earlier: [Wide]) -> Wide {
+  proved require not row.is_empty()
+
+  var entry = Remainder(row[0])
+  for gap in reverse 1..min(row.size, earlier.size) { entry.subtract(row[gap], earlier[gap]) }
+  entry.value()
 }

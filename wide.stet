@@ -30,6 +30,26 @@ pub fn Wide.reciprocal(self) -> Wide {
   corrected(guess, guess * Wide(1.0).minus(@times(Wide(guess))).high)
 }
 
+// What's left of a number as products are taken from it. That's quicker than `minus` and `times`,
+// since the rounding errors are kept apart until the end, and no step has to wait for them.
+pub type Remainder { rough: F64, correction: F64 }
+
+pub fn Remainder.new(start: Wide) -> Remainder {
+  Remainder { rough: start.high, correction: start.low }
+}
+
+pub fn Remainder.subtract(edit self, a: Wide, b: Wide) {
+  product = a.high * b.high
+  left_out = a.high.mul_add(b.low, a.low.mul_add(b.high, a.high.mul_add(b.high, -product)))
+  rest = @rough - product
+  added = rest - @rough
+  lost = (@rough - (rest - added)) - (product + added)
+  @rough = rest
+  @correction += lost - left_out
+}
+
+pub fn Remainder.value(self) -> Wide { corrected(@rough, @correction) }
+
 fn corrected(rough: F64, correction: F64) -> Wide {
   high = rough + correction
   Wide { high, low: correction - (high - rough) }

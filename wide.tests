@@ -19,3 +19,22 @@ test "a reciprocal is right to 30 digits" (numerator: u32, denominator: u32) {
   number = Wide(F64(numerator) + 0.1).times(Wide(F64(denominator) + 0.3).reciprocal())
   expect number.times(number.reciprocal()).minus(Wide(1.0)).high.abs() < 1e-30
 }
+
+fn fraction(parts: (u32, u32)) -> Wide {
+  Wide(F64(parts.0) + 0.1).times(Wide(F64(parts.1) + 0.3).reciprocal())
+}
+
+test "a remainder is what `minus` and `times` would leave, to 30 digits" (
+  factors: [((u32, u32), (u32, u32)); 8],
+) {
+  var remainder = Remainder(Wide(1.0)), expected = Wide(1.0), largest = 1.0
+  for i, (first, second) in factors {
+    (a, b) =
+      (fraction(first), if i % 2 == 0 { fraction(second) } else { fraction(second).negated() })
+    remainder.subtract(a, b)
+    expected = expected.minus(a.times(b))
+    largest = max(largest, a.times(b).high.abs())
+  }
+
+  expect remainder.value().minus(expected).high.abs() < 1e-30 * largest
+}
