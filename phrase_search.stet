@@ -9,6 +9,7 @@
 import ./phrase_cost { PhraseCost, Span }
 import ./search { Pin, first_pin, settling_leaves_fewer, unsettled }
 import ./skyline { Skyline }
+import ./springs { Springs, slack, stiff }
 
 // For each place, `moves` has its change, and `pushes` how hard it then presses sharp on its pin.
 type Step { moves: List<F64>, pushes: List<F64> }
@@ -16,10 +17,6 @@ type Step { moves: List<F64>, pushes: List<F64> }
 // The place in a chord that would pass its limit first, and the fraction of a step that takes it
 // there.
 type Stop { span: Span, place: Size, fraction: F64 }
-
-// A pin is a spring this stiff, and a free total hangs on one as slack. Neither shows in the
-// answer, and the equations keep one shape whatever is pinned.
-const stiff = 1e50
 
 // A limit isn't met until it would be passed by this much, so that a rounding error never pins a
 // place that the other pins have already fixed.
@@ -159,27 +156,16 @@ fn advance(edit cents: [F64], edit pins: [Pin], moves: [F64], stops: [Stop], bat
 }
 
 // Returns the step to the lowest cost that the pins allow, ignoring the other limits.
-fn newton_step(cost: PhraseCost, take equations: Skyline, cents: [F64], pins: [Pin]) -> Step {
-  proved require equations.rows.size == cost.places
+fn newton_step(cost: PhraseCost, take curvature: Skyline, cents: [F64], pins: [Pin]) -> Step {
+  proved require curvature.rows.size == cost.places
   proved require cents.size == cost.places and pins.size == cost.places
   claim result.moves.size == cost.places and result.pushes.size == cost.places
   claim every place, pin in pins { pin == :free or result.moves[place] == 0.0 }
   claim never panics
 
-  for span in cost.spans {
-    for voice in span.first..span.total {
-      if pins[voice] != :free { equations.add(voice, voice, stiff) }
-    }
-
-    give = if pins[span.total] == :free { stiff } else { 1.0 / stiff }
-    equations.add(span.total, span.total, -give)
-  }
-
-  // The unknown is a move for a voice, and a push for a total. Its spring gives the other.
-  solution = equations.solve(cost.downhill(cents))
-  var moves = solution.map(unknown => unknown.high)
-  var pushes = moves.map(move => stiff * move)
-  for span in cost.spans { swap(edit moves[span.total], edit pushes[span.total]) }
+  springs = Springs(cost, curvature, pins.map(pin => if pin == :free { slack } else { stiff }))
+  var moves = springs.moves(cost, cost.downhill(cents))
+  pushes = moves.map(move => stiff * move)
   for place, pin in pins {
     if pin != :free { moves[place] = 0.0 }
   }

@@ -7,6 +7,10 @@ import ./wide { Remainder, Wide }
 pub type Skyline { pub readonly rows: List<List<Wide>> }
   claim every i, row in @rows { 1 <= row.size <= i + 1 }
 
+// A matrix as L D Lᵀ. The rows hold L in the same way, with the reciprocals of D on its diagonal.
+pub type Factors { pub readonly rows: List<List<Wide>> }
+  claim every i, row in @rows { 1 <= row.size <= i + 1 }
+
 // Makes a matrix of zeros.
 pub fn Skyline.new(size: Size) -> Skyline {
   claim result.rows.size == size
@@ -25,14 +29,11 @@ pub fn Skyline.add(edit self, i: Size, j: Size, amount: F64) {
   row[gap] = row[gap].plus(Wide(amount))
 }
 
-// Returns the vector that the matrix takes to `product`. The matrix needn't be positive definite,
-// but its rows aren't swapped, so the first n equations have to settle the first n unknowns.
-pub fn Skyline.solve(take self, product: [Wide]) -> List<Wide> {
+// Returns the vector that a matrix took to `product`, once that matrix has been factored.
+pub fn Factors.solve(self, product: [Wide]) -> List<Wide> {
   require product.size == @rows.size
   claim result.size == product.size
   claim never panics
-
-  @factor()
 
   var solution = copy product
   for i, row in @rows {
@@ -51,9 +52,11 @@ pub fn Skyline.solve(take self, product: [Wide]) -> List<Wide> {
   solution
 }
 
-// Factors the matrix as L D Lᵀ. Afterward it holds L, with the reciprocals of D on its diagonal.
-fn Skyline.factor(edit self) {
-  claim @rows.size == old @rows.size
+// The matrix needn't be positive definite, but its rows aren't swapped, so the first n equations
+// have to settle the first n unknowns.
+pub fn Skyline.factor(take self) -> Factors {
+  claim result.rows.size == old @rows.size
+  claim never panics
 
   for i in 0..@rows.size {
     width = @rows[i].size
@@ -68,6 +71,8 @@ fn Skyline.factor(edit self) {
 
     @rows[i][0] = pivot.value().reciprocal()
   }
+
+  Factors { rows: @rows }
 }
 
 // Returns a row's first entry, less the products of its others with those of an earlier row. It

@@ -1,7 +1,7 @@
 import random
 
 fn solved(take matrix: Skyline, product: [F64]) -> List<F64> {
-  matrix.solve(product.map(entry => Wide(entry))).map(entry => entry.high)
+  matrix.factor().solve(product.map(entry => Wide(entry))).map(entry => entry.high)
 }
 
 test "no equations have an empty solution" { expect solved(Skyline(0), []).is_empty() }
