@@ -14,7 +14,7 @@
 11. Every held note that moves by more than the tolerance is listed with its real slide, and no other note is.
 12. In every plan, each fixed note has exactly its given offset.
 13. Where weights span a million to one or less, plans stay as they are from one version to the next: exactly chord by chord, and to a hundredth of a cent planned ahead.
-14. Planning ahead takes about as long with a drift bound of 0 as with one of 0.01.
+14. Planning ahead takes about as long with a drift bound of 0, or with fixed notes, as without. Whatever the chords and the limits, its time grows in step with a phrase's length.
 
 ## Other rules
 - A phrase begins at each chord that has notes and holds none, and goes on through each chord that holds one, whatever the hold weighs. A rest is in no phrase.

@@ -4,10 +4,13 @@
 // be pinned at the drift bound, just as a voice can at the maximum offset.
 //
 // Each step solves the whole phrase again, and a long one may need thousands of pins. So the search
-// pins several chords in a step, and lets go of all the pins that it can at once.
+// pins several chords in a step, and lets go of all the pins that it can at once. That settles most
+// phrases in a few steps. But it can go in circles, or creep along a phrase a chord at a time, so
+// one that it doesn't settle soon is left to barrier.stet, which is slower but steady.
 
+import ./barrier
 import ./phrase_cost { PhraseCost, Span }
-import ./search { Pin, first_pin, settling_leaves_fewer, unsettled }
+import ./search { Pin, first_pin }
 import ./skyline { Skyline }
 import ./springs { Springs, slack, stiff }
 
@@ -22,8 +25,16 @@ type Stop { span: Span, place: Size, fraction: F64 }
 // place that the other pins have already fixed.
 const negligible_cents = 1e-9
 
+// Pins are tried for this many steps, which take about half as long as the barrier would.
+const usual_steps = 25
+
 // Returns the offsets of each chord. The limits have to have room for the fixed voices.
-pub fn cheapest(cost: PhraseCost, max_offset: F64, max_drift: F64) -> List<List<F64>> {
+pub fn cheapest(
+  cost: PhraseCost,
+  max_offset: F64,
+  max_drift: F64,
+  max_steps: Size = usual_steps,
+) -> List<List<F64>> {
   claim result.size == cost.spans.size
   claim every at, span in cost.spans { result[at].size == span.total - span.first }
   claim never panics
@@ -34,55 +45,49 @@ pub fn cheapest(cost: PhraseCost, max_offset: F64, max_drift: F64) -> List<List<
     limits[span.total] = max_drift * F64(span.total - span.first)
   }
 
-  cents = descend(cost, limits)
+  curvature = cost.curvature()
+  start = starting_point(cost, max_offset, limits)
+  pins = first_pins(cost, limits)
+  cents = descend(cost, curvature, limits, pins, start, max_steps)
+    else barrier.cheapest(cost, curvature, limits, pins, start)
   cost.spans.map(span => copy cents[span.first..span.total])
 }
 
 // Each round pins places until a whole step fits, and then lets go of those that pull back inside.
-fn descend(cost: PhraseCost, limits: [F64]) -> List<F64> {
-  proved require limits.size == cost.places
-  claim result.size == cost.places
+// Returns none if it runs out of steps.
+fn descend(
+  cost: PhraseCost,
+  curvature: Skyline,
+  limits: [F64],
+  take pins: List<Pin>,
+  take cents: List<F64>,
+  max_steps: Size,
+) -> List<F64>? {
+  proved require curvature.rows.size == cost.places and limits.size == cost.places
+  proved require pins.size == cost.places and cents.size == cost.places
+  claim if result is some(found) { found.size == cost.places }
   claim never panics
   claim terminates
 
-  curvature = cost.curvature()
-  var cents = starting_point(cost, limits)
-  var pins = first_pins(cost, limits)
-  var batch = Size(1), max_batch = cost.spans.size
-  var settled = Set<List<Pin>>(), is_wary = false
-  loop {
-    decreases (
-      if is_wary { 0 } else { 1 },
-      unsettled(settled, [], cost.places),
-      pins.count(pin => pin == :free),
-    )
-
+  var batch = Size(1)
+  for _ in 0..max_steps {
     step = newton_step(cost, copy curvature, cents, pins)
     stops = cost.spans.filter_map(span => first_stop(span, cents, step.moves, limits))
     advance(edit cents, edit pins, step.moves, stops, batch)
 
     // One pin can take the strain off hundreds of chords, so each round starts with small batches.
     if not stops.is_empty() {
-      batch = min(batch + 1 + batch / 4, max_batch)
+      batch = min(batch + 1 + batch / 4, cost.spans.size)
       continue
     }
 
-    // Changing several pins at once can lead in circles, so the batches shrink with each round, and
-    // after a circle the search changes one at a time. A second circle is only rounding errors.
-    if settled.has(pins) {
-      if is_wary { return cents }
-      (is_wary, max_batch, settled) = (true, 1, Set<List<Pin>>())
-    }
-
-    spec before = settled
-    settled.add(pins)
-    proof settling_leaves_fewer(before, settled, pins, [], cost.places)
-    (batch, max_batch) = (1, max(max_batch * 3 / 4, 1))
-
     pulled = pulled_inward(step.pushes, pins)
     if pulled.is_empty() { return cents }
-    for place in pulled.first_items(if is_wary { 1 } else { pulled.size }) { pins[place] = :free }
+    for place in pulled { pins[place] = :free }
+    batch = 1
   }
+
+  none
 }
 
 // A place whose limit is 0 is at both its limits, so it's fixed. If it were pinned at just one, it
@@ -96,9 +101,9 @@ fn first_pins(cost: PhraseCost, limits: [F64]) -> List<Pin> {
   })
 }
 
-// Returns a tuning that's within the limits. The free voices are in equal temperament, unless
-// they have to balance their chord's fixed ones.
-fn starting_point(cost: PhraseCost, limits: [F64]) -> List<F64> {
+// Returns a tuning that's well within the limits. Each total is in the middle of its range, and a
+// chord's free voices share what its fixed ones leave of that.
+fn starting_point(cost: PhraseCost, max_offset: F64, limits: [F64]) -> List<F64> {
   proved require limits.size == cost.places
   claim result.size == cost.places
   claim never panics
@@ -106,21 +111,22 @@ fn starting_point(cost: PhraseCost, limits: [F64]) -> List<F64> {
   var cents = cost.fixed.map(given => F64(given else 0))
   for Span { first, total } in cost.spans {
     unbalanced = cents[first..total].sum()
-    cents[total] = max(min(unbalanced, limits[total]), -limits[total])
-    free_count = cost.fixed[first..total].count(given => given is none)
+    free_count = F64(cost.fixed[first..total].count(given => given is none))
+    flattest = max(unbalanced - free_count * max_offset, -limits[total])
+    sharpest = min(unbalanced + free_count * max_offset, limits[total])
+    cents[total] = (flattest + sharpest) / 2.0
     for voice in first..total {
-      if cost.fixed[voice] is none { cents[voice] = (cents[total] - unbalanced) / F64(free_count) }
+      if cost.fixed[voice] is none { cents[voice] = (cents[total] - unbalanced) / free_count }
     }
   }
 
   cents
 }
 
-// Lists the pinned places that would gain by leaving their limits, with the greatest gain first.
+// Lists the pinned places that would gain by leaving their limits.
 fn pulled_inward(pushes: [F64], pins: [Pin]) -> List<Int> {
-  outward = List.filled_by(pins.size, place => pushes[place] * pins[place].outward)
   places = List.filled_by(pins.size, place => place)
-  places.filter(place => outward[place] < 0.0).sorted_by(place => outward[place])
+  places.filter(place => pushes[place] * pins[place].outward < 0.0)
 }
 
 // Takes the first `batch` chords that would stop to their limits, along with any that tie with
@@ -128,11 +134,7 @@ fn pulled_inward(pushes: [F64], pins: [Pin]) -> List<Int> {
 fn advance(edit cents: [F64], edit pins: [Pin], moves: [F64], stops: [Stop], batch: Size) {
   proved require cents.size == moves.size and pins.size == moves.size
   proved require every stop in stops {
-    stop.span.first <= stop.place <= stop.span.total < moves.size and pins[stop.place] == :free
-  }
-
-  claim if not stops.is_empty() {
-    pins.count(pin => pin == :free) < (old pins).count(pin => pin == :free)
+    stop.span.first <= stop.place <= stop.span.total < moves.size
   }
 
   claim never panics
@@ -140,14 +142,8 @@ fn advance(edit cents: [F64], edit pins: [Pin], moves: [F64], stops: [Stop], bat
   sorted = stops.sorted_by(stop => stop.fraction)
   reach = sorted.first_items(batch).last()?.fraction else 1.0
   var fractions = List.filled(moves.size, reach)
-  for i, Stop { span, place, fraction } in sorted {
-    invariant if i == 0 {
-      pins == old pins
-    } else {
-      pins.count(pin => pin == :free) < (old pins).count(pin => pin == :free)
-    }
-
-    if i > 0 and fraction > reach { break }
+  for Stop { span, place, fraction } in sorted {
+    if fraction > reach { break }
     fractions[span.first..span.total + 1].fill(fraction)
     pins[place] = if moves[place] > 0.0 { :sharp } else { :flat }
   }
@@ -160,7 +156,6 @@ fn newton_step(cost: PhraseCost, take curvature: Skyline, cents: [F64], pins: [P
   proved require curvature.rows.size == cost.places
   proved require cents.size == cost.places and pins.size == cost.places
   claim result.moves.size == cost.places and result.pushes.size == cost.places
-  claim every place, pin in pins { pin == :free or result.moves[place] == 0.0 }
   claim never panics
 
   springs = Springs(cost, curvature, pins.map(pin => if pin == :free { slack } else { stiff }))
@@ -177,9 +172,7 @@ fn newton_step(cost: PhraseCost, take curvature: Skyline, cents: [F64], pins: [P
 fn first_stop(span: Span, cents: [F64], moves: [F64], limits: [F64]) -> Stop? {
   proved require span.first <= span.total < cents.size
   proved require moves.size == cents.size and limits.size == cents.size
-  claim if result is some(stop) {
-    stop.span == span and span.first <= stop.place <= span.total and moves[stop.place] != 0.0
-  }
+  claim if result is some(stop) { stop.span == span and span.first <= stop.place <= span.total }
 
   claim never panics
 

@@ -10,6 +10,9 @@ fn are_near(found: [List<F64>], expected: [F64]) -> Bool {
   offsets.size == expected.size and every i, cents in expected { (offsets[i] - cents).abs() < 1e-6 }
 }
 
+// A test that calls this runs as usual, and then with the barrier alone.
+fn any_steps() -> Size { each(usual_steps, 0) }
+
 // Voice 1 wants to be 12 cents below voice 0, and is then held alone.
 fn third_then_solo(hold_weight: Weight, fixed: [Cents?; 3] = [none, none, none]) -> PhraseCost {
   third = Stretch { lower: 0, upper: 1, cents: -12.0, weight: 1.0 }
@@ -22,33 +25,41 @@ fn third_then_solo(hold_weight: Weight, fixed: [Cents?; 3] = [none, none, none])
 }
 
 test "with room to spare, every wish is met, as near to equal temperament as can be" {
+  steps = any_steps()
   hold_weight = each(5e-324, 1.0, 1e300)
-  expect are_near(cheapest(third_then_solo(hold_weight), 50.0, 50.0), [8.0, -4.0, -4.0])
-  expect are_near(cheapest(third_then_solo(0.0), 50.0, 50.0), [6.0, -6.0, 0.0])
+  expect are_near(cheapest(third_then_solo(hold_weight), 50.0, 50.0, steps), [8.0, -4.0, -4.0])
+  expect are_near(cheapest(third_then_solo(0.0), 50.0, 50.0, steps), [6.0, -6.0, 0.0])
 }
 
 test "the whole phrase moves to keep a limit, if that costs nothing" {
-  expect are_near(cheapest(third_then_solo(1.0), 7.0, 50.0), [7.0, -5.0, -5.0])
-  expect are_near(cheapest(third_then_solo(1.0), 50.0, 3.0), [9.0, -3.0, -3.0])
+  steps = any_steps()
+  expect are_near(cheapest(third_then_solo(1.0), 7.0, 50.0, steps), [7.0, -5.0, -5.0])
+  expect are_near(cheapest(third_then_solo(1.0), 50.0, 3.0, steps), [9.0, -3.0, -3.0])
 }
 
 test "where the limits leave no way to meet every wish, the miss is shared by weight" {
-  expect are_near(cheapest(third_then_solo(4.0), 50.0, 0.0), [3.0, -3.0, 0.0])
-  expect are_near(cheapest(third_then_solo(1.0), 0.0, each(0.0, 5.0)), [0.0, 0.0, 0.0])
+  steps = any_steps()
+  expect are_near(cheapest(third_then_solo(4.0), 50.0, 0.0, steps), [3.0, -3.0, 0.0])
+  expect are_near(cheapest(third_then_solo(1.0), 0.0, each(0.0, 5.0), steps), [0.0, 0.0, 0.0])
 }
 
 test "the phrase is tuned around a fixed voice, in whichever chord it is" {
+  steps = any_steps()
   cost = third_then_solo(1.0, each([14, none, none], [none, 2, none], [none, none, 2]))
-  expect are_near(cheapest(cost, 50.0, 50.0), [14.0, 2.0, 2.0])
+  expect are_near(cheapest(cost, 50.0, 50.0, steps), [14.0, 2.0, 2.0])
 }
 
 test "between two fixed voices, the miss is shared by weight" {
-  expect are_near(cheapest(third_then_solo(3.0, [0, none, 0]), 50.0, 50.0), [0.0, -3.0, 0.0])
+  steps = any_steps()
+  expect are_near(cheapest(third_then_solo(3.0, [0, none, 0]), 50.0, 50.0, steps), [0.0, -3.0, 0.0])
 }
 
 test "a fixed voice may leave the others just one place to be" {
-  expect are_near(cheapest(third_then_solo(1.0, [-9, none, none]), 9.0, 0.0), [-9.0, 9.0, 0.0])
-  expect are_near(cheapest(third_then_solo(1.0, [-9, 9, 0]), 9.0, 0.0), [-9.0, 9.0, 0.0])
+  steps = any_steps()
+  expect are_near(cheapest(third_then_solo(1.0, [-9, none, none]), 9.0, 0.0, steps), [
+    -9.0, 9.0, 0.0,
+  ])
+  expect are_near(cheapest(third_then_solo(1.0, [-9, 9, 0]), 9.0, 0.0, steps), [-9.0, 9.0, 0.0])
 }
 
 fn all_free(voices: Size) -> List<Cents?> { List.filled(voices, none) }
@@ -83,8 +94,8 @@ fn random_cost(
 
 // Every allowed direction is a mix of raising one free voice, lowering one, and doing both at once
 // in the same chord. So if none of those is downhill, a convex cost is at its lowest.
-fn expect_cheapest(cost: PhraseCost, max_offset: F64, max_drift: F64) {
-  chords = cheapest(cost, max_offset, max_drift)
+fn expect_cheapest(cost: PhraseCost, max_offset: F64, max_drift: F64, steps: Size) {
+  chords = cheapest(cost, max_offset, max_drift, steps)
   downhill = cost.downhill(chords.flat_map(offsets => offsets + [offsets.sum()]))
   for at, offsets in chords {
     max_total = max_drift * F64(offsets.size)
@@ -111,14 +122,16 @@ fn expect_cheapest(cost: PhraseCost, max_offset: F64, max_drift: F64) {
 }
 
 test "the answer fits the limits, and no allowed direction makes it cheaper" (seed: u32) {
+  steps = any_steps()
   var rng = random.new(seed)
   for length in [1, 2, 3, 5, 20] {
     cost = random_cost(edit rng, Size(length))
-    expect_cheapest(cost, F64(rng.below(5)) * 5.0, F64(rng.below(5)) * 2.5)
+    expect_cheapest(cost, F64(rng.below(5)) * 5.0, F64(rng.below(5)) * 2.5, steps)
   }
 }
 
 test "nor does one where some voices are fixed" (seed: u32) {
+  steps = any_steps()
   var rng = random.new(seed), fixer = random.new(~seed)
   for length in [1, 2, 3, 5, 20] {
     (max_offset, max_drift) = (F64(rng.below(5)) * 5.0, F64(rng.below(5)) * 2.5)
@@ -127,7 +140,7 @@ test "nor does one where some voices are fixed" (seed: u32) {
       Size(length),
       voices => random_fixed(edit fixer, voices, max_offset, max_drift),
     )
-    expect_cheapest(cost, max_offset, max_drift)
+    expect_cheapest(cost, max_offset, max_drift, steps)
   }
 }
 
@@ -135,10 +148,10 @@ test "nor does one where some voices are fixed" (seed: u32) {
 // go of several pins together leads back to the same ones.
 test "a search that goes round in a circle still finds the cheapest tuning" {
   var rng = random.new(each(176_215, 189_622, 892_720))
-  expect_cheapest(random_cost(edit rng, 8), 5.0, 0.0)
+  expect_cheapest(random_cost(edit rng, 8), 5.0, 0.0, any_steps())
 }
 
 test "a long phrase is tuned as cheaply as it can be, where the limits press on most chords" {
   var rng = random.new(1)
-  expect_cheapest(random_cost(edit rng, 1000), 5.0, each(0.0, 2.5))
+  expect_cheapest(random_cost(edit rng, 1000), 5.0, each(0.0, 2.5), any_steps())
 }
