@@ -53,8 +53,8 @@ pub fn cheapest(
   cost.spans.map(span => copy cents[span.first..span.total])
 }
 
-// Each round pins places until a whole step fits, and then lets go of those that pull back inside.
-// Returns none if it runs out of steps.
+// Each step pins places that would pass their limits, and lets go of those that pull back inside.
+// Returns none if there are still some of either after `max_steps`.
 fn descend(
   cost: PhraseCost,
   curvature: Skyline,
@@ -69,26 +69,21 @@ fn descend(
   claim never panics
   claim terminates
 
-  var batch = Size(1)
-  for _ in 0..max_steps {
+  for taken in 0..max_steps {
     step = newton_step(cost, copy curvature, cents, pins)
     stops = cost.spans.filter_map(span => first_stop(span, cents, step.moves, limits))
-    advance(edit cents, edit pins, step.moves, stops, batch)
-
-    // One pin can take the strain off hundreds of chords, so each round starts with small batches.
-    if not stops.is_empty() {
-      batch = min(batch + 1 + batch / 4, cost.spans.size)
-      continue
-    }
-
     pulled = pulled_inward(step.pushes, pins)
-    if pulled.is_empty() { return cents }
+    advance(edit cents, edit pins, step.moves, stops, batch_after(taken))
+    if stops.is_empty() and pulled.is_empty() { return cents }
     for place in pulled { pins[place] = :free }
-    batch = 1
   }
 
   none
 }
+
+// Returns how many chords to pin in a step. One pin can take the strain off thousands of chords,
+// and pins that weren't needed are slow to come out. So the first few are put in one at a time.
+fn batch_after(steps: Size) -> Size { 1 << (2 * (steps - 4).clamp(0, 20)) }
 
 // A place whose limit is 0 is at both its limits, so it's fixed. If it were pinned at just one, it
 // would be let go whenever it pressed on the other.
