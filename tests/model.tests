@@ -416,6 +416,45 @@ fn Piece.joined(self, phrase: [Size]) -> List<List<Place>> {
   sets
 }
 
+fn Piece.map_weights(self, change: fn(Weight) -> Weight) -> Piece {
+  Piece {
+    ..self,
+    weights: @weights.map(weight => change(weight)),
+    hold_weight: change(@hold_weight),
+  }
+}
+
+// Moving a whole set that the heavier weights join leaves those as they were, so only the lighter
+// ones judge that move.
+test "beside huge weights of two sizes, the lighter weights are balanced as they ask" (seed: u32) {
+  (heavy, huge) = each((1e3, 1e9), (1e6, 1e9), (1e150, 1e300))
+  piece = any_piece(seed, [0.0, 1.0, 1.0, 2.0, 4.0, 8.0, 16.0, heavy, huge]).planned(each(Way.all))
+  tunings = piece.plan()
+
+  // The chords that are tuned together.
+  phrases = piece.phrases()
+  alone = phrases.flat_map(phrase => phrase.map(at => List.filled(1, at)))
+  for least in [heavy, huge] {
+    heavier = piece.map_weights(weight => if weight >= least { weight } else { 0.0 })
+    lighter = piece.map_weights(weight => if weight < least { weight } else { 0.0 })
+    for chords in if piece.way == :ahead { phrases } else { alone } {
+      // A set can't leave a heavy hold to a chord that's already tuned.
+      is_tied_down = heavier.hold_weight > 0.0 and piece.way == :by_chord
+      sets = heavier.joined(chords).filter(set => {
+        not (is_tied_down and set.any(((at, i)) => piece.chords[at].notes[i].is_held))
+      })
+
+      cost = lighter.phrase_cost(tunings, chords)
+      for set in sets {
+        for nudge in [choir.Cents(0.2), -0.2] {
+          moved = piece.nudged(tunings, set, [], nudge) else continue
+          expect lighter.phrase_cost(moved, chords) >= cost * (1.0 - 1e-12) - 1e-6
+        }
+      }
+    }
+  }
+}
+
 fn squared_offsets(tunings: [Tuning]) -> F64 {
   tunings.sum(tuned => tuned.offsets.sum(offset => F64(offset).powi(2)))
 }
