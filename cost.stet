@@ -2,7 +2,6 @@
 
 import extra/dual
 import ./intervals { Weight }
-import ./scale { Scale }
 
 // Asks that the upper voice's offset be `cents` above the lower one's.
 pub data Stretch { lower: Size, upper: Size, cents: F64, weight: Weight }
@@ -28,7 +27,25 @@ const tie_break = 1e-10
 // The tie-break's pull on a weight of at least this is lost in rounding.
 const firm = 1e-2
 
-// Every voice's home is at `level`.
+// The heaviest interval counts as 1. Plain floats can't balance weights against each other, or
+// against the tie-break, beyond this range. Within one chord, a hold at its top all but never
+// slides.
+const lightest = 1e-6
+const heaviest = 1e6
+
+// Whether some weight is too light to be balanced against the heaviest interval in plain floats.
+pub fn are_too_uneven(stretches: [Stretch], holds: [Anchor]) -> Bool {
+  unit = heaviest_of(stretches) else return false
+  stretches.any(stretch => stretch.weight > 0.0 and stretch.weight / unit < lightest)
+    or holds.any(hold => hold.weight > 0.0 and hold.weight / unit < lightest)
+}
+
+fn heaviest_of(stretches: [Stretch]) -> Weight? {
+  weight = try stretches.max_by(stretch => stretch.weight)?.weight
+  if weight > 0.0 { weight } else { none }
+}
+
+// Every voice's home is at `level`. The weights mustn't be too uneven.
 pub fn Cost.new(voices: Size, stretches: [Stretch], holds: [Anchor], level: F64) -> Cost {
   proved require every stretch in stretches { stretch.lower < voices and stretch.upper < voices }
   proved require every hold in holds { hold.voice < voices }
@@ -37,14 +54,20 @@ pub fn Cost.new(voices: Size, stretches: [Stretch], holds: [Anchor], level: F64)
 
   wanted = stretches.filter(stretch => stretch.weight > 0.0)
   kept = holds.filter(hold => hold.weight > 0.0)
-  scale = Scale(wanted.map(stretch => stretch.weight), kept.map(hold => hold.weight))
+  unit = heaviest_of(stretches) else 1.0
 
   Cost {
     voices,
-    stretches: wanted.map(stretch => Stretch { ..stretch, weight: scale.count(stretch.weight) }),
-    anchors: kept.map(hold => Anchor { ..hold, weight: scale.count(hold.weight) }),
+    stretches: wanted.map(stretch => Stretch { ..stretch, weight: counted(stretch.weight, unit) }),
+    anchors: kept.map(hold => Anchor { ..hold, weight: counted(hold.weight, unit) }),
     homes: List.filled(voices, level),
   }
+}
+
+fn counted(weight: Weight, unit: Weight) -> Weight {
+  proved require unit > 0.0
+
+  (weight / unit).clamp(lightest, heaviest)
 }
 
 // Whether some weight is so light that the tie-break could pull a voice away from what it asks.

@@ -43,3 +43,13 @@ test "with no weight on anything, a voice is still drawn to the choir's level" {
   expect cost.gradient([-4.0]) == [0.0]
   expect cost.gradient([0.0])[0] > 0.0
 }
+
+test "weights are too uneven if one is above 0 and under a millionth of the heaviest interval" {
+  (weight, is_uneven) = each((0.0, false), (2.0, false), (1.9, true), (5e-324, true))
+  heavy = Stretch { lower: 0, upper: 1, cents: 0.0, weight: 2e6 }
+  hold = Anchor { voice: 0, cents: 0.0, weight }
+  expect are_too_uneven([heavy, Stretch { ..heavy, weight }], []) == is_uneven
+  expect are_too_uneven([heavy], [hold]) == is_uneven
+  expect not are_too_uneven([], [hold])
+    and not are_too_uneven([heavy], [Anchor { ..hold, weight: 1e300 }])
+}

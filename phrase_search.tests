@@ -1,5 +1,5 @@
 import random
-import ./cost { Stretch }
+import ./cost { Anchor, Stretch }
 import ./intervals { Cents, Weight }
 import ./phrase_cost { Demand }
 import ./score { Tie }
@@ -154,4 +154,13 @@ test "a search that goes round in a circle still finds the cheapest tuning" {
 test "a long phrase is tuned as cheaply as it can be, where the limits press on most chords" {
   var rng = random.new(1)
   expect_cheapest(random_cost(edit rng, 1000), 5.0, each(0.0, 2.5), any_steps())
+}
+
+test "one chord is tuned around its holds, or else its home" {
+  third = Stretch { lower: 0, upper: 1, cents: -14.0, weight: 1.0 }
+  hold = Anchor { voice: 0, cents: -6.0, weight: 3.0 }
+  cost = PhraseCost.of_chord([none, none, none], [third], [hold], 2.0)
+  steps = any_steps()
+  expect are_near(cheapest(cost, 50.0, 50.0, steps), [-6.0, -20.0, 2.0])
+  expect are_near(cheapest(cost, 16.0, 50.0, steps), [-5.0, -16.0, 2.0])
 }

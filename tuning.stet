@@ -2,9 +2,11 @@
 
 part proofs/tuning
 
-import ./cost { Anchor, Cost, Stretch }
+import ./cost { Anchor, Cost, Stretch, are_too_uneven }
 import ./intervals { Cents, Weight }
 import ./limits { Limit, Limits, are_within_reach, drift_of, keep_fixed }
+import ./phrase_cost { PhraseCost }
+import ./phrase_search
 import ./score { Chord, Interval, intervals_in, is_struck_afresh }
 import ./search
 import ./slides { Slide, lists_slides }
@@ -165,8 +167,15 @@ pub fn tune(
   if fixed.is_empty() { return settle([], fixed, wishes, drift, limits, tolerance) }
 
   reach = limits.reach()
-  cost = Cost(fixed.size, wishes.map(wish => wish.stretch()), holds, F64(drift))
-  proposed = search.cheapest(cost, fixed, F64(drift), F64(reach.max_offset), F64(reach.max_drift))
+  (level, max_offset, max_drift) = (F64(drift), F64(reach.max_offset), F64(reach.max_drift))
+  stretches = wishes.map(wish => wish.stretch())
+  proposed = if are_too_uneven(stretches, holds) {
+    cost = PhraseCost.of_chord(fixed, stretches, holds, level)
+    phrase_search.cheapest(cost, max_offset, max_drift)[0]
+  } else {
+    search.cheapest(Cost(fixed.size, stretches, holds, level), fixed, level, max_offset, max_drift)
+  }
+
   settle(proposed, fixed, wishes, drift, limits, tolerance)
 }
 
