@@ -158,11 +158,11 @@ test "a huge weight on octaves doesn't change how the other weights are balanced
 
 // An augmented triad can't be pure. With its outer voices held to a pure sixth by a heavy weight,
 // the two thirds share 41.07 cents in inverse proportion to their own.
-test "weights far below the heaviest keep their ratios, up to a hundred to one" {
+test "weights far below the heaviest keep their ratios" {
   (lower_third, upper_third, errors) = each(
     (3e-6, 1e-6, [Cents(10.27), 30.80]),
     (3e-7, 1e-7, [Cents(10.27), 30.80]),
-    (1e-7, 1e-10, [Cents(0.41), 40.66]),
+    (1e-7, 1e-10, [Cents(0.04), 41.03]),
   )
 
   tuned = plan(tied([[60, 64, 68]]), roomy, (_, interval) => {
@@ -173,7 +173,7 @@ test "weights far below the heaviest keep their ratios, up to a hundred to one" 
     } else {
       upper_third
     }
-  }, tolerance: 0.1)[0]
+  }, tolerance: 0.02)[0]
 
   expect are_near(tuned.given_up.map(lost => lost.error), errors)
 }

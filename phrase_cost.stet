@@ -84,11 +84,9 @@ pub fn PhraseCost.new(demands: [Demand], hold_weight: Weight) -> PhraseCost {
     }
   }
 
-  wanted = stretches.filter(stretch => stretch.weight > 0.0)
-  kept = holds.filter(hold => hold.weight > 0.0)
-  scale = Scale(wanted.map(stretch => stretch.weight), kept.map(hold => hold.weight))
-  scaled =
-    (wanted + kept).map(stretch => Stretch { ..stretch, weight: scale.count(stretch.weight) })
+  wanted = (stretches + holds).filter(stretch => stretch.weight > 0.0)
+  scale = Scale(wanted.map(stretch => stretch.weight))
+  scaled = wanted.map(stretch => Stretch { ..stretch, weight: scale.count(stretch.weight) })
   PhraseCost { places: tie_breaks.size, spans, fixed, stretches: scaled, tie_breaks }
 }
 
@@ -107,7 +105,7 @@ pub fn PhraseCost.of_chord(
 
   wanted = stretches.filter(stretch => stretch.weight > 0.0)
   kept = holds.filter(hold => hold.weight > 0.0)
-  scale = Scale(wanted.map(stretch => stretch.weight), kept.map(hold => hold.weight))
+  scale = Scale(wanted.map(stretch => stretch.weight) + kept.map(hold => hold.weight))
   tie_breaks = List.filled(fixed.size, tie_break) + [0.0]
   PhraseCost {
     places: tie_breaks.size,

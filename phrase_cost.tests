@@ -25,11 +25,14 @@ test "each chord has places for its offsets, and then one for their total" {
   expect cost.places == 6
 }
 
-test "each miss pulls by its weight, against the heaviest interval in the whole phrase" {
+test "each miss pulls by its weight, against the middle of the whole phrase's weights" {
   scale = each(1.0, 1e-300, 1e300)
   cost = two_duets(0.5 * scale, scale, 4.0 * scale)
   expect are_near(cost.downhill([0.0, -14.0, 0.0, -14.0, -12.0, 0.0]), [0.0; 6])
-  expect are_near(cost.downhill([0.0, 0.0, 0.0, 1.0, 0.0, 0.0]), [7.0, -3.0, 0.0, -7.0, 3.0, 0.0])
+
+  middle = F64(0.5 * 4.0).sqrt()
+  pulls = [7.0, -3.0, 0.0, -7.0, 3.0, 0.0].map(pull => pull / middle)
+  expect are_near(cost.downhill([0.0, 0.0, 0.0, 1.0, 0.0, 0.0]), pulls)
 }
 
 test "a huge weight in one chord leaves the rest of the phrase its ratios" {

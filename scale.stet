@@ -1,54 +1,65 @@
-// Fits one chord's weights into the range that the search's floats can balance.
+// Fits weights into the range that wide floats can balance.
+//
+// If they span more than that, the widest gaps between one weight and the next are all narrowed to
+// the same ratio, no further than it takes. The other gaps stay as they are.
 
 import ./intervals { Weight }
 
-// The heaviest interval counts as 1. Floats can't balance weights against each other, or against
-// the tie-break, beyond this range.
+// Wide floats can't balance weights against each other, or against the tie-break, beyond this
+// range.
 const lightest = 1e-6
 const heaviest = 1e6
+const widest_span = 1e12
 
-// A weight that's this many times another all but overrules it, so a wider gap changes little.
-const decisive = 1e4
+// The weights from `bottom` up to the next tier keep their ratios.
+type Tier { bottom: F64, counts_as: F64 }
 
-// The weight that counts as 1.
-type Unit = F64 where it > 0.0
+pub type Scale { lowest: Tier, higher: List<Tier> }
 
-// The weights up to `top` have a smaller unit than the rest.
-type Tier { top: Weight, unit: Unit }
-
-pub type Scale { unit: Unit, light: Tier? }
-
-pub fn Scale.new(intervals: [Weight], holds: [Weight]) -> Scale {
-  proved require intervals.all(weight => weight > 0.0) and holds.all(weight => weight > 0.0)
+// The weights have to be above 0. They end up centered on 1.
+pub fn Scale.new(weights: [Weight]) -> Scale {
   claim never panics
 
-  unit = intervals.max() else 1.0
-  weights = intervals + holds.filter(weight => weight <= unit)
-  fits = weights.all(weight => weight / unit >= lightest)
-  Scale { unit, light: if fits { none } else { light_tier(weights.sorted(), unit) } }
+  bottom = weights.min() else 1.0
+  span = (weights.max() else 1.0) / bottom
+  if span <= widest_span {
+    return Scale { lowest: Tier { bottom, counts_as: 1.0 / span.sqrt() }, higher: [] }
+  }
+
+  var rising = weights.sorted()
+  rising.dedup()
+  var gaps = List<F64>()
+  for i in 1..rising.size { gaps.push(rising[i] / rising[i - 1]) }
+
+  widest = widest_gap(gaps)
+  var higher = List<Tier>(), counts_as = lightest
+  for i, gap in gaps {
+    counts_as *= min(gap, widest)
+    higher.push(Tier { bottom: rising[i + 1], counts_as })
+  }
+
+  Scale { lowest: Tier { bottom, counts_as: lightest }, higher }
 }
 
-// Returns what a weight counts as.
+// Returns what one of the weights counts as.
 pub fn Scale.count(self, weight: Weight) -> Weight {
   claim never panics
 
-  unit = if @light is some(tier) and weight <= tier.top { tier.unit } else { @unit }
-  (weight / unit).clamp(lightest, heaviest)
+  tier = @higher[..@higher.partition_point(next => next.bottom <= weight)].last() else @lowest
+
+  // Rounding can leave it just outside the range.
+  (weight / tier.bottom * tier.counts_as).clamp(lightest, heaviest)
 }
 
-// Makes room by narrowing the highest decisive gap, no further than it takes, so that the weights
-// below it keep their ratios. The range has no room for a second such gap.
-fn light_tier(rising: [Weight], unit: Unit) -> Tier? {
-  proved require rising.all(weight => weight > 0.0)
-
-  for i in reverse 1..rising.size {
-    (below, above) = (rising[i - 1], rising[i])
-    if above / below > decisive {
-      fits_all = rising[0] / lightest
-      keeps_gap = below * decisive * (unit / above)
-      return Tier { top: below, unit: if keeps_gap > fits_all { keeps_gap } else { fits_all } }
-    }
+// Returns the ratio that the widest gaps have to be narrowed to. From the narrowest up, each gap is
+// kept if it needs no more than an equal share of the span that's left.
+fn widest_gap(gaps: [F64]) -> F64 {
+  var left = widest_span
+  for i, gap in gaps.sorted() {
+    share = left.pow(1.0 / F64(gaps.size - i))
+    if gap > share { return share }
+    left /= gap
   }
 
-  none
+  widest_span
 }
