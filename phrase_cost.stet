@@ -46,9 +46,9 @@ pub type PhraseCost {
   claim every stretch in @stretches { stretch.lower < @places and stretch.upper < @places }
   claim every anchor in @anchors { anchor.voice < @places }
 
-// Every voice is drawn home by this weight, which settles what nothing else does.
-// It pulls on all of a phrase's notes at once, and mustn't bend a thousand chords that are joined
-// by the lightest holds. So it's far lighter than one chord's, and only wide floats can keep it.
+// Every voice is drawn home by this weight, which settles what nothing else does. It pulls on all
+// of a phrase's notes at once, and mustn't bend a thousand chords that are joined by the lightest
+// holds. So it's far lighter than one chord's, and only wide floats can keep it.
 const tie_break = 1e-19
 
 pub fn PhraseCost.new(demands: [Demand], hold_weight: Weight) -> PhraseCost {

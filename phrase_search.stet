@@ -168,7 +168,6 @@ fn first_stop(span: Span, cents: [F64], moves: [F64], limits: [F64]) -> Stop? {
   proved require span.first <= span.total < cents.size
   proved require moves.size == cents.size and limits.size == cents.size
   claim if result is some(stop) { stop.span == span and span.first <= stop.place <= span.total }
-
   claim never panics
 
   var first: Stop? = none

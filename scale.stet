@@ -12,29 +12,35 @@ const heaviest = 1e6
 const widest_span = 1e12
 
 // The weights from `bottom` up to the next tier keep their ratios.
-type Tier { bottom: F64, counts_as: F64 }
+type Tier { bottom: Weight, counts_as: Count } where bottom > 0.0
+type Count = F64 where lightest <= it <= heaviest
 
 pub type Scale { lowest: Tier, higher: List<Tier> }
 
-// The weights have to be above 0. They end up centered on 1.
+// The weights end up centered on 1.
 pub fn Scale.new(weights: [Weight]) -> Scale {
+  proved require weights.all(weight => weight > 0.0)
   claim never panics
 
   bottom = weights.min() else 1.0
   span = (weights.max() else 1.0) / bottom
   if span <= widest_span {
-    return Scale { lowest: Tier { bottom, counts_as: 1.0 / span.sqrt() }, higher: [] }
+    return Scale { lowest: Tier { bottom, counts_as: counted(1.0 / span.sqrt()) }, higher: [] }
   }
 
   var rising = weights.sorted()
   rising.dedup()
   var gaps = List<F64>()
-  for i in 1..rising.size { gaps.push(rising[i] / rising[i - 1]) }
+  for i in 1..rising.size {
+    invariant every gap in gaps { gap >= 0.0 }
+
+    gaps.push(rising[i] / rising[i - 1])
+  }
 
   widest = widest_gap(gaps)
-  var higher = List<Tier>(), counts_as = lightest
+  var higher = List<Tier>(), counts_as: Count = lightest
   for i, gap in gaps {
-    counts_as *= min(gap, widest)
+    counts_as = counted(counts_as * if gap > widest { widest } else { gap })
     higher.push(Tier { bottom: rising[i + 1], counts_as })
   }
 
@@ -46,10 +52,11 @@ pub fn Scale.count(self, weight: Weight) -> Weight {
   claim never panics
 
   tier = @higher[..@higher.partition_point(next => next.bottom <= weight)].last() else @lowest
-
-  // Rounding can leave it just outside the range.
-  (weight / tier.bottom * tier.counts_as).clamp(lightest, heaviest)
+  counted(weight / tier.bottom * tier.counts_as)
 }
+
+// Rounding can leave a count just outside the range.
+inline fn counted(rough: F64) -> Count { rough.clamp(lightest, heaviest) }
 
 // Returns the ratio that the widest gaps have to be narrowed to. From the narrowest up, each gap is
 // kept if it needs no more than an equal share of the span that's left.

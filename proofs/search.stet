@@ -3,7 +3,7 @@
 part of search
 
 // Counts the ways to pin `left` more voices after `start` that the search hasn't settled on.
-pub spec fn unsettled(settled: Set<List<Pin>>, start: [Pin], left: Int) -> Int {
+spec fn unsettled(settled: Set<List<Pin>>, start: [Pin], left: Int) -> Int {
   decreases max(left, 0)
   claim result >= 0
 
@@ -18,7 +18,7 @@ pub spec fn unsettled(settled: Set<List<Pin>>, start: [Pin], left: Int) -> Int {
 }
 
 // Each new entry in `settled` leaves fewer ways.
-pub proof fn settling_leaves_fewer(
+proof fn settling_leaves_fewer(
   before: Set<List<Pin>>,
   after: Set<List<Pin>>,
   pins: [Pin],
