@@ -47,12 +47,17 @@ fn Piece.plan(self) -> (List<Tuning>, Duration) {
   (tunings, Clock.monotonic() - started)
 }
 
-fn Piece.plan_in(self, title: Str, allowed: Duration) -> List<Tuning> {
-  (tunings, elapsed) = @plan()
-  Console.print("{title} took {elapsed}")
-  if elapsed >= allowed { panic("planning ahead is too slow") }
+// A busy machine can only add time, so a piece that seems slow gets this many tries.
+const tries = 3
 
-  tunings
+fn Piece.plan_in(self, title: Str, allowed: Duration) -> List<Tuning> {
+  for _ in 0..tries {
+    (tunings, elapsed) = @plan()
+    Console.print("{title} took {elapsed}")
+    if elapsed < allowed { return tunings }
+  }
+
+  panic("planning ahead is too slow")
 }
 
 // A figure may be a hundredth or two out by rounding.
@@ -183,13 +188,13 @@ fn random_rows(edit rng: random.Rng, length: Size, usual: Size = 1) -> List<List
   }
 }
 
-// The two pieces of each pair are timed in turn, so that a busy machine slows both alike.
+// The two pieces of each pair are timed in turn, and twice each, in case the machine is busy.
 fn check_about_as_long(title: Str, draw: fn(edit random.Rng) -> (Piece, Piece)) {
   var rng = random.new(1), before = 0s, after = 0s
   for _ in 0..100 {
     (plain, changed) = draw(edit rng)
-    before += plain.plan().1
-    after += changed.plan().1
+    before += min(plain.plan().1, plain.plan().1)
+    after += min(changed.plan().1, changed.plan().1)
   }
 
   Console.print("Random phrases took {after} with {title}, and {before} without")
@@ -224,10 +229,10 @@ fn check_any_fixed_notes() {
 }
 
 // A phrase is solved just once if no limit presses on it, so that's the measure of any other
-// limits. A busy machine can only add time, so a piece that seems slow gets two more tries.
+// limits.
 fn Piece.check_no_stall(self) {
   roomy = Piece { ..self, limits: Limits { max_offset: 1_000_000, max_drift: 1_000_000 } }
-  for _ in 0..3 {
+  for _ in 0..tries {
     (once, elapsed) = (roomy.plan().1, @plan().1)
     if elapsed < once * 50 { return }
     Console.print("A phrase took {elapsed}, and {once} with room to spare")
@@ -260,11 +265,11 @@ fn check_no_tight_limit_stalls() {
 }
 
 fn main() {
-  check_no_tight_limit_stalls()
-  check_tight_limits()
-  check_no_fixed_note_stalls()
-  check_any_fixed_notes()
-  check_any_chords_with_no_drift()
   check_no_drift()
   check_fixed_first_note()
+  check_tight_limits()
+  check_any_chords_with_no_drift()
+  check_any_fixed_notes()
+  check_no_fixed_note_stalls()
+  check_no_tight_limit_stalls()
 }
