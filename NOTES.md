@@ -1,5 +1,8 @@
 # Notes
 
+## Open questions
+- How close is "about as long" in rule 14? A fixed note can push a phrase against limits that it would otherwise have kept clear of. It then takes as long as any phrase that the limits press on, which is usually up to 10 times as long. That's taken to be within the rule, since the time still grows only in step with the length.
+
 ## What must always hold
 1. Every voice in every chord gets exactly one offset.
 2. Nobody is asked to sing further from equal temperament than the stated maximum.
@@ -15,6 +18,7 @@
 12. In every plan, each fixed note has exactly its given offset.
 13. Where weights span a million to one or less, plans stay as they are from one version to the next: exactly chord by chord, and to a hundredth of a cent planned ahead.
 14. Planning ahead takes about as long with a drift bound of 0, or with fixed notes, as without. Whatever the chords and the limits, its time grows in step with a phrase's length.
+15. Beside huge weights of one or two sizes, the standard weights keep their ratios to one another.
 
 ## Other rules
 - A phrase begins at each chord that has notes and holds none, and goes on through each chord that holds one, whatever the hold weighs. A rest is in no phrase.

@@ -128,6 +128,8 @@ With `plan`, the choir returns to pitch where nothing is held. A chord that has 
 
 A chord with a note marked as held is tuned from the chord before it, and carries that chord's drift on even if `hold_weight` is 0. The drift bound applies to a solo too, so a note that's held alone slides if it's past `max_drift`.
 
+**Steps within the tolerance can add up unlisted.** A slide is measured from the chord just before, so a pedal note that moves by under a cent in each chord may end up many cents from where it began, with no slide listed. To see how far it has gone, compare its offsets, or pass a tolerance of 0.
+
 ## Fixed notes
 A pitch pipe, an organ or a bell can't retune. Give a note a `fixed_offset`, and in both ways of planning it's sung at exactly that many cents from equal temperament, whatever the weights. That's 0 for a pitch pipe, and 7.85 for an organ at A = 442. The other notes are tuned around it, at the lowest cost.
 
@@ -199,16 +201,18 @@ tunings = choir.plan([c_major, a_minor], limits, (chords, interval) => {
 
 With `plan`, chords are tuned in order. Each gets the offsets within the limits that have the lowest cost, which adds up each interval's squared error and each held note's squared slide, by their weights.
 
-Only the ratios between a chord's weights matter, and a huge one means "almost never give this up". The search can balance weights from a millionth of the heaviest interval's to a million times it. If some are lighter, it narrows the highest gap between two weights that's wider than 10,000 to 1, as far as that ratio, and the weights on each side keep their ratios. So beside a weight of 1e9, the standard ones are still balanced as usual. A weight above 0 that's still out of range counts as the end of the range.
+Only the ratios between a chord's weights matter, and a huge one means "almost never give this up". Leaving out those of 0, **weights count as given if they span up to a trillion (1e12) to one,** the hold weight among them. If they span more, the widest gaps between one weight and the next are all narrowed to the same ratio, just enough to fit, and the other gaps stay as they are.
 
-With `plan_ahead`, weights count across a phrase, so a chord that weighs more is kept purer at its neighbors' expense. They're brought into range in the same way, but for the whole phrase at once, and it's by those weights that its cost is lowest. So a chord that weighs under a millionth of another in its phrase may be balanced less finely than `plan` would balance it.
+So beside huge weights of one or two sizes, however large, the standard ones keep their ratios to one another, and a gap that's narrowed is still at least 250,000 to 1. With more sizes the gaps get narrower, and nothing is promised beyond that rule. With `plan`, a hold may count as only a million times its chord's heaviest interval, which is enough to keep it still.
+
+With `plan_ahead`, weights count across a phrase, so a chord that weighs more is kept purer at its neighbors' expense. They're brought into range in the same way, but for the whole phrase at once, and it's by those weights that its cost is lowest. So if a phrase's weights span more than a trillion to one, a chord may be balanced less finely than `plan` would balance it.
 
 ## Speed
 `plan` takes about half a second for 100,000 chords of four voices, and under 2 seconds for 1,000 chords of forty. Weights that are more uneven than 100 to 1 take two or three times as long, and occasionally more. The time grows with up to the fourth power of the number of voices, so give a section one voice, and not each singer: one chord of 320 can take 10 seconds.
 
-`plan_ahead` takes about a twentieth of a second for a phrase of 1,000 four-voice chords with the limits pressing on most of them, and a quarter of a second for 20,000 in phrases of ten. The slowest such phrase that was found, with very uneven weights over pedal notes, took about a second and a half. A phrase of 1,000 chords of forty voices can take 15 seconds.
+`plan_ahead` takes about a twentieth of a second for a phrase of 1,000 four-voice chords with the limits pressing on most of them, and a quarter of a second for 20,000 in phrases of ten. The time grows in step with a phrase's length. The slowest phrases that were found, with very uneven weights, took 3 seconds for 20,000 chords of four voices, and 11 for 1,000 chords of forty. So allow 15 seconds for forty voices.
 
-Both take about as long with fixed notes as without.
+Both take about as long with fixed notes as without, and `plan_ahead` takes about as long with a drift bound of 0 as with one of 0.01. What slows it is limits that press on a phrase: that usually takes up to 10 times as long as when there's room to spare, and occasionally over 30. A fixed note can bring that on, if it pushes the phrase against a limit that it would otherwise have kept clear of.
 
 ## What's proved
 It's proved that a plan keeps your limits and fixed notes, and reports what it gives up. That it's as well tuned as it could be is only tested.
@@ -238,9 +242,10 @@ Every call checks that the search's floats are finite and fit in `Cents`, and wo
 A weight that's negative or isn't finite panics where your code makes it, as does a negative limit or tolerance.
 
 ## What's only tested
-- That the offsets have the lowest cost, so that no interval is given up and no held note moved for nothing. The proofs above would allow a plan that ignored the weights and the held notes, as long as it listed every loss and slide. Plans are compared with an independent model, on random progressions, with both ordinary and huge weights.
+- That the offsets have the lowest cost, so that no interval is given up and no held note moved for nothing. The proofs above would allow a plan that ignored the weights and the held notes, as long as it listed every loss and slide. Plans are compared with an independent model, on random progressions, with ordinary weights and with huge ones of one or two sizes.
 - That the other notes are tuned around the fixed ones at the lowest cost. The model's random progressions are each tried with fixed notes and without.
-- That a progression with no fixed note gets exactly the plan that it got before notes could be fixed. A test has a digest of those plans for 200 random pieces, in each way of planning.
+- That weights are brought into range by the rule under "Weights", and that the standard ones keep their ratios beside huge ones.
+- That where weights span a million to one or less, plans stay as they are from one version to the next: exactly with `plan`, and to a hundredth of a cent with `plan_ahead`. Tests have records of 400 and 100 random pieces.
 - That a phrase that's planned ahead has the lowest cost, costs no more than it does chord by chord, and is the nearest to equal temperament of those that cost as little.
 - That a phrase is tuned exactly the same, whatever comes before or after it. Only a phrase's first chord is proved to be, and only with `plan`. For `plan_ahead`, it's also only tested that phrases begin and end where this page says.
 - That the table of pure intervals and the standard weights are those above. A test reads them from this page.
@@ -249,4 +254,4 @@ A weight that's negative or isn't finite panics where your code makes it, as doe
 - That a chord's offsets don't depend on the key or the tolerance, or with `plan` on later chords.
 - That the choir doesn't creep while it repeats an interval or holds a pedal note. With `plan`, around a cycle of chords that each hold a note, rounding can move it by about a hundredth of a cent a lap, within the bound.
 
-Nothing about speed is proved. Under "Speed", the first two times for each planner are measured by test/large.stet, on random pieces with fixed notes and without, when it's built with `stet build`. That script fails if either of `plan_ahead`'s reaches 5 seconds, but doesn't compare the times with fixed notes and without. The other times were measured by hand.
+Nothing about speed is proved. Under "Speed", the first two times for each planner are measured by test/large.stet, on random pieces with fixed notes and without, when it's built with `stet build`. That script fails if either of `plan_ahead`'s reaches 5 seconds. test/long_phrases.stet holds three tightly limited pieces of forty voices to the 15 seconds, and times hundreds of long random phrases. Together, they may take at most three times as long with fixed notes as without, and likewise with a drift bound of 0. None of those with fixed notes or tight limits may take 50 times as long as with room to spare. The other times were measured by hand.
