@@ -254,4 +254,4 @@ A weight that's negative or isn't finite panics where your code makes it, as doe
 - That a chord's offsets don't depend on the key or the tolerance, or with `plan` on later chords.
 - That the choir doesn't creep while it repeats an interval or holds a pedal note. With `plan`, around a cycle of chords that each hold a note, rounding can move it by about a hundredth of a cent a lap, within the bound.
 
-Nothing about speed is proved. Under "Speed", the first two times for each planner are measured by test/large.stet, on random pieces with fixed notes and without, when it's built with `stet build`. That script fails if either of `plan_ahead`'s reaches 5 seconds. test/long_phrases.stet holds three tightly limited pieces of forty voices to the 15 seconds, and times hundreds of long random phrases. Together, they may take at most three times as long with fixed notes as without, and likewise with a drift bound of 0. None of those with fixed notes or tight limits may take 50 times as long as with room to spare. The other times were measured by hand.
+Nothing about speed is proved. Under "Speed", the first two times for each planner are measured by test/large.stet, on random pieces with fixed notes and without, when it's built with `stet build`. That script fails if either of `plan_ahead`'s reaches 5 seconds. test/long_phrases.sh holds three tightly limited pieces of forty voices to the 15 seconds, and times hundreds of long random phrases. Together, they may take at most three times as long with fixed notes as without, and likewise with a drift bound of 0. None of those with fixed notes or tight limits may take 50 times as long as with room to spare. The other times were measured by hand.

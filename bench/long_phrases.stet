@@ -1,4 +1,5 @@
-// Plans long phrases ahead, and checks their offsets and how long they take.
+// Plans long phrases ahead, and checks their offsets and how long they take. test/long_phrases.sh
+// builds and runs this.
 
 import choir { Cents, Chord, Limits, Note, Slide, Tuning, Weight }
 import random
