@@ -1,4 +1,5 @@
 import system { FakeLog }
+import ./tests/helpers { are_near, are_pure, chord, comma_pump, drifts, errors }
 
 const roomy = Limits { max_offset: 200, max_drift: 200 }
 const voices: List<Text> = ["bass", "tenor", "alto", "soprano"]
@@ -14,24 +15,8 @@ fn tied(rows: [List<Int>]) -> List<Chord> {
   })
 }
 
-// C, and then A minor, D minor, G and C again and again. Sung purely, each lap sinks by a comma.
-fn comma_pump(laps: Size) -> List<Chord> {
-  var rows: List<List<Int>> = [[48, 55, 64, 72]]
-  for _ in 0..laps {
-    rows.extend([[45, 57, 64, 72], [50, 57, 65, 74], [43, 55, 71, 74], [48, 55, 64, 72]])
-  }
-
-  tied(rows)
-}
-
-fn is_near(found: Cents, expected: Cents) -> Bool { (found - expected).abs() <= 0.02 }
-
 fn above_bass(tuned: Tuning) -> List<Cents> {
   tuned.offsets.map(offset => offset - tuned.offsets[0])
-}
-
-fn are_near(found: [Cents], expected: [Cents]) -> Bool {
-  found.size == expected.size and every i, cents in expected { is_near(found[i], cents) }
 }
 
 test "a major triad is pure, and centered on the given pitch" {
@@ -53,13 +38,14 @@ test "seventh chords are pure, in any inversion" {
 }
 
 test "with room to sink, held notes stay still and the choir loses a syntonic comma" {
-  tunings = plan(comma_pump(1), roomy, standard_weight)
+  tunings = plan(comma_pump(1).map(chord), roomy, standard_weight)
   expect tunings[1].offsets[2..] == tunings[0].offsets[2..]
-  expect is_near(tunings[4].drift, -21.51)
+  expect are_near([tunings[4].drift], [-21.51])
 }
 
 test "the choir stops sinking at the bound" {
-  tunings = plan(comma_pump(25), Limits { max_offset: 50, max_drift: 10 }, standard_weight)
+  tunings =
+    plan(comma_pump(25).map(chord), Limits { max_offset: 50, max_drift: 10 }, standard_weight)
   expect tunings.all(tuned => tuned.drift.abs() <= 10)
   expect tunings[100].drift == -10
 }
@@ -85,10 +71,10 @@ test "a held note is followed by its voice, and not by its place in the list" {
 }
 
 test "the drift carries over a rest, but not into a chord that holds nothing" {
-  chords = comma_pump(1) + tied([[], [53, 57, 60], [62]])
+  chords = comma_pump(1).map(chord) + tied([[], [53, 57, 60], [62]])
   tunings = plan(chords, roomy, standard_weight)
   expect tunings[5].offsets.is_empty()
-  expect tunings[5..].map(tuned => tuned.drift) == [tunings[4].drift, 0, 0]
+  expect drifts(tunings[5..]) == [tunings[4].drift, 0, 0]
 }
 
 test "the callback can look up the progression, to weigh only the intervals above the bass" {
@@ -102,12 +88,12 @@ test "the callback can look up the progression, to weigh only the intervals abov
 test "an empty progression has an empty plan" { expect plan([], roomy, standard_weight).is_empty() }
 
 test "a progression that can't be sung is refused" {
-  chord = Chord { notes: [Note { voice: "alto", pitch: 60, is_held: true }] }
-  expect plan([chord], roomy, standard_weight) fails InvalidNote { mistake: :nothing_to_hold, .. }
+  unsung = Chord { notes: [Note { voice: "alto", pitch: 60, is_held: true }] }
+  expect plan([unsung], roomy, standard_weight) fails InvalidNote { mistake: :nothing_to_hold, .. }
 }
 
 test "a progression that can be sung purely gives nothing up" {
-  expect plan(comma_pump(2), roomy, standard_weight).all(tuned => tuned.given_up.is_empty())
+  expect are_pure(plan(comma_pump(2).map(chord), roomy, standard_weight))
 }
 
 test "an augmented triad gives up all three of its intervals" {
@@ -136,12 +122,12 @@ test "an interval is given up only if it has a weight, and is past the tolerance
 }
 
 test "a weight that dwarfs the others doesn't stop them from counting" {
-  tunings = plan(comma_pump(1), roomy, (_, interval) => {
+  tunings = plan(comma_pump(1).map(chord), roomy, (_, interval) => {
     if interval.kind == :unison { 1e15 } else { interval.kind.standard_weight }
   })
 
-  expect tunings.all(tuned => tuned.given_up.is_empty())
-  expect is_near(tunings[4].drift, -21.51)
+  expect are_pure(tunings)
+  expect are_near([tunings[4].drift], [-21.51])
 }
 
 // Under the G sharp, the held third has to widen or leave the new intervals out of tune.
@@ -159,7 +145,7 @@ test "a huge weight on octaves doesn't change how the other weights are balanced
 // An augmented triad can't be pure. With its outer voices held to a pure sixth by a heavy weight,
 // the two thirds share 41.07 cents in inverse proportion to their own.
 test "weights far below the heaviest keep their ratios" {
-  (lower_third, upper_third, errors) = each(
+  (lower_third, upper_third, shares) = each(
     (3e-6, 1e-6, [Cents(10.27), 30.80]),
     (3e-7, 1e-7, [Cents(10.27), 30.80]),
     (1e-7, 1e-10, [Cents(0.04), 41.03]),
@@ -175,7 +161,7 @@ test "weights far below the heaviest keep their ratios" {
     }
   }, tolerance: 0.02)[0]
 
-  expect are_near(tuned.given_up.map(lost => lost.error), errors)
+  expect are_near(errors(tuned), shares)
 }
 
 test "a held note that nothing pulls on stays still, however little it weighs" {
@@ -231,8 +217,9 @@ test "a weight is finite, and 0 or more" {
 
 test "with no bound to speak of, chords are still pure many octaves from where they began" {
   most = Cents.units(Int.max_value())
-  tunings = plan(comma_pump(500), Limits { max_offset: most, max_drift: most }, standard_weight)
-  expect tunings.all(tuned => tuned.given_up.is_empty())
+  tunings =
+    plan(comma_pump(500).map(chord), Limits { max_offset: most, max_drift: most }, standard_weight)
+  expect are_pure(tunings)
   expect tunings[2000].drift < -10_000
 }
 
@@ -324,7 +311,7 @@ test "a solo's drift is its own offset, and doesn't pass to a chord that holds n
   triad = tied([[48, 55, 64]])[0]
   solo = Chord { notes: [Note { ..triad.notes[2], is_held: true }] }
   tunings = plan([triad, solo, triad, solo, triad], roomy, standard_weight)
-  expect tunings.map(tuned => tuned.drift) == [0, -9.78, 0, -9.78, 0]
+  expect drifts(tunings) == [0, -9.78, 0, -9.78, 0]
 }
 
 test "a voice with no weighted interval is sent as far as it takes to keep the drift" {

@@ -1,23 +1,8 @@
 // Plans pieces that are made to strain the search's floats, with huge limits or uneven weights.
 
-import choir { Cents, Chord, Interval, Limits, Note, Tuning, Weight }
+import choir { Cents, Chord, Limits, Note, Weight }
 import random
-import ./notation { chord }
-
-// A test that calls this runs with both ways of planning.
-fn plan_either_way(
-  chords: [Chord],
-  limits: Limits,
-  weigh: readonly fn([Chord], Interval) -> Weight,
-  hold_weight: Weight = 16.0,
-  tolerance: choir.Limit = 1,
-) -> List<Tuning> {
-  if each(false, true) {
-    choir.plan_ahead(chords, limits, weigh, hold_weight, tolerance)
-  } else {
-    choir.plan(chords, limits, weigh, hold_weight, tolerance)
-  }
-}
+import ./helpers { Way, chord, lose_nothing, usual }
 
 // The voices take turns to stand apart, and each then holds that note into the next chord.
 fn relay(edit rng: random.Rng, voices: Size, length: Size) -> List<Chord> {
@@ -45,7 +30,7 @@ test "however far the voices are pushed apart, a plan keeps its limits" (seed: u
   max_drift = Cents(rng.below(3))
   chords = relay(edit rng, voices, 90)
 
-  tunings = plan_either_way(chords, Limits { max_offset, max_drift }, (_, interval) => {
+  tunings = each(Way.all).plan(chords, Limits { max_offset, max_drift }, (_, interval) => {
     apart = interval.chord % voices
     if interval.lower == apart or interval.upper == apart { 0.0 } else { 1.0 }
   })
@@ -95,13 +80,10 @@ test "a huge choir's first chord is centered, even with a huge weight on octaves
     Note { voice: "{i}", pitch: 36 + 12 * (i % 4) + [0, 4, 7][i % 3] }
   })
 
-  tunings = plan_either_way(
-    [Chord { notes }],
-    Limits { max_offset: 50, max_drift: 50 },
-    (_, interval) => {
+  tunings = each(Way.all)
+    .plan([Chord { notes }], Limits { max_offset: 50, max_drift: 50 }, (_, interval) => {
       if interval.kind == :unison { 1e9 } else { interval.kind.standard_weight }
-    },
-  )
+    })
 
   expect tunings[0].drift == 0
 }
@@ -123,7 +105,7 @@ test "a thousand chords stay pure and centered, however light or heavy their wei
     tolerance: 0,
   )
 
-  expect tunings.all(tuned => tuned.given_up.is_empty() and tuned.slides.is_empty())
+  expect lose_nothing(tunings)
   expect tunings[0].offsets == [-980, -978.04] and tunings[999].offsets == [980, 978.04]
 }
 
@@ -148,7 +130,7 @@ test "forty voices follow a fixed note exactly, however far off it is and howeve
   })
 
   limits = Limits { max_offset: 2_000_000, max_drift: 2_000_000 }
-  tunings = plan_either_way([Chord { notes }], limits, (_, interval) => {
+  tunings = each(Way.all).plan([Chord { notes }], limits, (_, interval) => {
     if interval.upper != interval.lower + 1 {
       0.0
     } else if interval.upper == 39 {
@@ -163,9 +145,8 @@ test "forty voices follow a fixed note exactly, however far off it is and howeve
 
 test "a thousand chords prepare for an organ at their end, however light or heavy the hold" {
   chords = [chord("48 55")] + List.filled(998, chord("48~ 55~")) + [chord("48~@7.85 55~")]
-  limits = Limits { max_offset: 30, max_drift: 10 }
   hold_weight = each(5e-324, 16.0, F64.max_value())
-  tunings = choir.plan_ahead(chords, limits, choir.standard_weight, hold_weight)
+  tunings = choir.plan_ahead(chords, usual, choir.standard_weight, hold_weight)
   expect tunings.all(tuned => tuned.offsets == [7.85, 9.81])
 }
 
@@ -184,7 +165,7 @@ test "any fixed offsets, limits and weights get an exact plan or a refusal" (
     }),
   })
 
-  tunings = plan_either_way(
+  tunings = each(Way.all).plan(
     chords,
     limits,
     (_, interval) => weights[Int(interval.kind)],

@@ -1,33 +1,8 @@
 // A note can be fixed to a pitch pipe or an organ, and the others are tuned around it.
 
-import choir { Cents, InvalidNote, Limits, Mistake, Slide, Tuning, Weight }
-import ./notation { chord }
-
-type Way = by_chord | ahead
-
-const usual = Limits { max_offset: 30, max_drift: 10 }
-
-fn Way.sing(self, rows: [Str], limits: Limits = usual, hold_weight: Weight = 16.0) -> List<Tuning> {
-  match self {
-    :by_chord => choir.plan(rows.map(chord), limits, choir.standard_weight, hold_weight)
-    :ahead => choir.plan_ahead(rows.map(chord), limits, choir.standard_weight, hold_weight)
-  }
-}
-
-// Apart from a fixed offset, the ticket's figures may be a hundredth or two out by rounding.
-fn are_near(found: [Cents], expected: [Cents]) -> Bool {
-  found.size == expected.size and every i, cents in expected { (found[i] - cents).abs() <= 0.02 }
-}
-
-fn offsets(tunings: [Tuning]) -> List<Cents> { tunings.flat_map(tuned => tuned.offsets) }
-fn drifts(tunings: [Tuning]) -> List<Cents> { tunings.map(tuned => tuned.drift) }
-fn errors(tuned: Tuning) -> List<Cents> { tuned.given_up.map(lost => lost.error) }
-fn slid(tuned: Tuning) -> List<Cents> { tuned.slides.map(slide => slide.cents) }
-fn are_pure(tunings: [Tuning]) -> Bool { tunings.all(tuned => tuned.given_up.is_empty()) }
-fn hold_still(tunings: [Tuning]) -> Bool { tunings.all(tuned => tuned.slides.is_empty()) }
-
-fn kinds(tuned: Tuning) -> List<choir.IntervalKind> {
-  tuned.given_up.map(lost => lost.interval.kind)
+import choir { Cents, InvalidNote, Limits, Mistake, Slide }
+import ./helpers {
+  Way, are_near, are_pure, drifts, errors, hold_still, kinds, offsets, slid, slides, usual,
 }
 
 test "a chord is tuned around its fixed note, which counts in its drift" {
@@ -73,7 +48,7 @@ test "a note that's fixed in two chords slides from one offset to the other, wha
   tunings = each(Way.all).sing(["48 55 64@-5", "45 60 64~@-8"], hold_weight: hold_weight)
   expect are_near(offsets(tunings), [8.69, 10.64, -5, -9.96, 5.69, -8]) and are_pure(tunings)
   expect tunings.map(tuned => tuned.offsets[2]) == [-5, -8]
-  expect tunings.map(tuned => tuned.slides) == [[], [Slide { note: 2, cents: -3 }]]
+  expect slides(tunings) == [[], [Slide { note: 2, cents: -3 }]]
 }
 
 test "a note is fixed in one chord alone, and is an ordinary held note in the next" {

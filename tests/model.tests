@@ -5,6 +5,7 @@ import codec
 import random
 import sha256
 import system { FakeLog }
+import ./helpers { Way }
 
 const ratios = [
   1.0,
@@ -29,8 +30,6 @@ data Piece {
   hold_weight: Weight,
   way: Way = :by_chord,
 }
-
-type Way = by_chord | ahead
 
 // Voices come and go, cross each other and hold about a third of their notes.
 fn random_chord(edit rng: random.Rng, before: [Note]) -> Chord {
@@ -104,10 +103,7 @@ fn Piece.plan_with(
   weigh: readonly fn([Chord], Interval) -> Weight,
   tolerance: choir.Limit,
 ) -> List<Tuning> {
-  match @way {
-    :by_chord => choir.plan(@chords, @limits, weigh, @hold_weight, tolerance)
-    :ahead => choir.plan_ahead(@chords, @limits, weigh, @hold_weight, tolerance)
-  }
+  @way.plan(@chords, @limits, weigh, @hold_weight, tolerance)
 }
 
 fn Piece.planned(take self, way: Way) -> Piece { Piece { ..self, way } }
