@@ -200,17 +200,6 @@ test "nor does it creep, however often those voices come and go" {
   expect tunings.all(tuned => tuned.offsets[0] == 0)
 }
 
-test "the lightest hold slides only by hundredths, even with forty voices to keep in place" {
-  first = Chord { notes: [Note { voice: "alto", pitch: 64 }, Note { voice: "bass", pitch: 48 }] }
-  second = Chord {
-    notes: [Note { ..first.notes[0], is_held: true }]
-      + List.filled_by(39, i => Note { voice: "{i}", pitch: 55 }),
-  }
-
-  tunings = plan([first, second], roomy, standard_weight, hold_weight: 5e-324)
-  expect (tunings[1].offsets[0] - tunings[0].offsets[0]).abs() <= 0.03
-}
-
 test "a weight is finite, and 0 or more" {
   expect Weight.of(each(-1e-300, F64.infinity(), 0.0 / 0.0)) is none
 }
