@@ -1,5 +1,5 @@
 import system { FakeLog }
-import ./tests/helpers { are_near, are_pure, chord, comma_pump, drifts, errors }
+import ./tests/helpers { Way, are_near, are_pure, chord, comma_pump, drifts, errors, kinds }
 
 const roomy = Limits { max_offset: 200, max_drift: 200 }
 const voices: List<Text> = ["bass", "tenor", "alto", "soprano"]
@@ -119,6 +119,12 @@ test "an interval is given up only if it has a weight, and is past the tolerance
   expect plan(fifth, tempered, standard_weight, tolerance: 1.95)[0].given_up.size == 1
   expect plan(fifth, tempered, standard_weight, tolerance: 1.96)[0].given_up.is_empty()
   expect plan(fifth, tempered, (_, _) => 0.0)[0].given_up.is_empty()
+}
+
+test "a tolerance of 0 reports the hundredth by which a triad's pure intervals don't add up" {
+  tuned = each(Way.all).sing(["48 55 64"], tolerance: 0)[0]
+  expect tuned.offsets == [3.91, 5.87, -9.78]
+  expect kinds(tuned) == [:major_sixth] and errors(tuned) == [-0.01]
 }
 
 test "a weight that dwarfs the others doesn't stop them from counting" {

@@ -2,7 +2,8 @@
 
 import choir { Cents, InvalidNote, Limits, Mistake, Slide }
 import ./helpers {
-  Way, are_near, are_pure, drifts, errors, hold_still, kinds, offsets, slid, slides, usual,
+  Way, are_near, are_pure, drifts, errors, hold_still, kinds, lose_nothing, offsets, slid, slides,
+  usual,
 }
 
 test "a chord is tuned around its fixed note, which counts in its drift" {
@@ -88,6 +89,11 @@ test "the free voices go as far as it takes to keep the drift, whatever that giv
   tunings = each(Way.all).sing(["48@30 60@30 72", "48@-30 60 72", "48@10", "48@-30 60@10"])
   expect offsets(tunings) == [30, 30, -30, -30, 0, 0, 10, -30, 10]
   expect drifts(tunings) == [10, -10, 10, -10]
+}
+
+test "a voice with only tritones balances a fixed note, and nothing is listed" {
+  tunings = each(Way.all).sing(["60@20 72 66"])
+  expect offsets(tunings) == [20, 20, -10] and drifts(tunings) == [10] and lose_nothing(tunings)
 }
 
 fn Way.expect_refusal(

@@ -1,7 +1,7 @@
 // A plan lists each held note that it moves.
 
-import choir { Chord, Limits, Note, Slide }
-import ./helpers { Way, chord, comma_pump, slides, usual }
+import choir { Cents, Chord, Limits, Note, Slide }
+import ./helpers { Way, chord, comma_pump, hold_still, slides, usual }
 
 test "the soprano's slide is listed, where the choir pays for a comma all at once" {
   tunings = Way.by_chord.sing(comma_pump(1))
@@ -39,4 +39,13 @@ test "slides follow their voices, and are in the order of their own chord's note
 
   expect tunings[0].offsets == [-0.98, 0.98]
   expect tunings[1].slides == [Slide { note: 0, cents: -0.98 }, Slide { note: 1, cents: 0.98 }]
+}
+
+test "a pedal note can move a long way by steps that are each too small to list" {
+  (way, first, last) =
+    each((Way.by_chord, Cents(4.40), Cents(-4.40)), (Way.ahead, Cents(5.93), Cents(-0.15)))
+  lap: List<Str> = ["48~ 65~ 67 74", "48~ 62 67~ 71", "48~ 65 60 69"]
+  tunings = way.sing(["48 65 60 69"] + List.filled_by(15, at => lap[at % 3]))
+  expect tunings[0].offsets[0] == first and tunings[15].offsets[0] == last
+  expect hold_still(tunings)
 }
