@@ -73,7 +73,7 @@ pub fn plan(
   claim never panics except [bounds.nearest]
   claim terminates
 
-  score.check_singable(progression, limits)
+  score.check_has_plan(progression, limits)
 
   var tunings = List<Tuning>()
   for at, chord in progression {
@@ -131,7 +131,7 @@ pub fn plan_ahead(
   claim never panics except [bounds.nearest]
   claim terminates
 
-  score.check_singable(progression, limits)
+  score.check_has_plan(progression, limits)
 
   wishes = List.filled_by(progression.size, at => wishes_in(progression, at, weigh))
   proposals = phrases.propose(demands_of(progression, wishes), limits, hold_weight)

@@ -5,10 +5,10 @@ part proofs/score
 import ./intervals { Cents, IntervalKind, kind_between }
 import ./limits { Limits }
 
-// `voice` is the name of who sings it. `pitch` counts equal-tempered semitones from any fixed note,
-// as MIDI numbers do. `is_held` says that this voice holds it over from the chord before. A
-// note with a `fixed_offset` is sung exactly that far from equal temperament, in this chord alone.
-// It's 0 for a pitch pipe, and 7.85 for an organ at A = 442.
+// `voice` is the name of who sings it. `pitch` counts equal-tempered semitones, as MIDI numbers do,
+// and the count may start anywhere. `is_held` says that this voice holds it over from the chord
+// before. A note with a `fixed_offset` is sung exactly that far from equal temperament, in this
+// chord alone. It's 0 for a pitch pipe, and 7.85 for an organ at A = 442.
 pub data Note { voice: Text, pitch: Int, is_held: Bool = false, fixed_offset: Cents? = none }
 
 // The notes may be in any order, and a voice that's silent is left out. With no notes, it's a rest.
@@ -56,19 +56,19 @@ spec fn holds_nothing(progression: [Chord], at: Int, note: Note) -> Bool {
     })
 }
 
-// Whether the first `count` notes of a chord are free of both mistakes.
-spec fn starts_well(progression: [Chord], at: Int, count: Int) -> Bool {
-  require 0 <= at < progression.size, count <= progression[at].notes.size
+// Whether the chord at index `at` has no repeated voice, and no note with nothing to hold.
+spec fn is_singable_at(progression: [Chord], at: Int) -> Bool {
+  require 0 <= at < progression.size
 
   notes = progression[at].notes
-  every position in 0..count {
+  every position in 0..notes.size {
     not is_repeated(notes, position) and not holds_nothing(progression, at, notes[position])
   }
 }
 
 // Whether each voice has at most one note in a chord, and only holds a note that it just sang.
 pub spec fn is_singable(progression: [Chord]) -> Bool {
-  every at, chord in progression { starts_well(progression, at, chord.notes.size) }
+  every at in 0..progression.size { is_singable_at(progression, at) }
 }
 
 // Whether a note is fixed further from equal temperament than a voice may be sent.
@@ -103,7 +103,7 @@ pub spec fn InvalidNote.is_first_in(self, progression: [Chord], limits: Limits) 
 
   notes = progression[@chord].notes
   (every at in 0..@chord {
-    starts_well(progression, at, progression[at].notes.size) and progression[at].fits(limits)
+    is_singable_at(progression, at) and progression[at].fits(limits)
   })
     and any position, note in notes {
       note.voice == @voice
@@ -122,8 +122,8 @@ pub spec fn InvalidNote.is_first_in(self, progression: [Chord], limits: Limits) 
     }
 }
 
-// Fails with the first note that can't be sung as it's written, within the limits.
-pub fn check_singable(progression: [Chord], limits: Limits) fails InvalidNote {
+// Fails with the first note that isn't singable, or that's fixed where the limits have no room.
+pub fn check_has_plan(progression: [Chord], limits: Limits) fails InvalidNote {
   claim succeeds == has_plan(progression, limits)
   claim if fails InvalidNote(refusal) { refusal.is_first_in(progression, limits) }
 

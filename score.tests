@@ -4,7 +4,7 @@ fn sung(voice: Str, pitch: Int) -> Note { Note { voice, pitch } }
 fn held(voice: Str, pitch: Int) -> Note { Note { voice, pitch, is_held: true } }
 
 test "voices may enter, drop out and change places in the list" {
-  expect check_singable(
+  expect check_has_plan(
     [
       Chord { notes: [sung("bass", 48), sung("alto", 64)] },
       Chord { notes: [held("alto", 64), sung("tenor", 57)] },
@@ -16,7 +16,7 @@ test "voices may enter, drop out and change places in the list" {
 
 test "a voice can't have two notes in a chord" {
   chord = Chord { notes: [sung("alto", 60), sung("bass", 48), sung("alto", 64)] }
-  expect check_singable([chord], usual) fails InvalidNote {
+  expect check_has_plan([chord], usual) fails InvalidNote {
     chord: 0,
     voice: "alto",
     mistake: :repeated_voice,
@@ -31,19 +31,19 @@ test "a refusal names the first mistake, in whichever chord it is" {
   twice_first = Chord { notes: twice[..] + unsung[..] }
   unsung_first = Chord { notes: unsung[..] + twice[..] }
 
-  expect check_singable(good + [twice_first, unsung_first], usual) fails InvalidNote(refusal)
+  expect check_has_plan(good + [twice_first, unsung_first], usual) fails InvalidNote(refusal)
     and refusal == InvalidNote { chord: at, voice: "alto", mistake: :repeated_voice }
-  expect check_singable(good + [unsung_first, twice_first], usual) fails InvalidNote(refusal)
+  expect check_has_plan(good + [unsung_first, twice_first], usual) fails InvalidNote(refusal)
     and refusal == InvalidNote { chord: at, voice: "tenor", mistake: :nothing_to_hold }
 }
 
-test "a note that makes both mistakes is reported as a repeated voice" {
+test "a repeated voice that also has nothing to hold is reported as a repeated voice" {
   chord = Chord { notes: [sung("alto", 60), held("alto", 64)] }
-  expect check_singable([chord], usual) fails InvalidNote { mistake: :repeated_voice, .. }
+  expect check_has_plan([chord], usual) fails InvalidNote { mistake: :repeated_voice, .. }
 }
 
 test "nothing is held into the first chord" {
-  expect check_singable([Chord { notes: [held("alto", 60)] }], usual) fails InvalidNote {
+  expect check_has_plan([Chord { notes: [held("alto", 60)] }], usual) fails InvalidNote {
     chord: 0,
     voice: "alto",
     mistake: :nothing_to_hold,
@@ -53,7 +53,7 @@ test "nothing is held into the first chord" {
 test "a held note is the same pitch, in the same voice, in the chord just before" {
   first = Chord { notes: [sung("alto", 60)] }
   between = Chord { notes: [each(sung("alto", 62), sung("alto", 72), sung("bass", 60))] }
-  expect check_singable(
+  expect check_has_plan(
     [first, between, Chord { notes: [held("alto", 60)] }],
     usual,
   ) fails InvalidNote { chord: 2, voice: "alto", mistake: :nothing_to_hold }
