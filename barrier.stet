@@ -4,8 +4,8 @@
 // This is Mehrotra's interior-point method. Each limit is a soft wall, which pushes harder the
 // nearer its place comes. Every step stiffens the walls, until they only push what touches them.
 
+import ./chord_search { Pin }
 import ./phrase_cost { PhraseCost }
-import ./search { Pin }
 import ./skyline { Skyline }
 import ./springs { Springs, stiff }
 import ./wide { Wide }
@@ -19,7 +19,7 @@ type Wall { place: Size, outward: F64, gap: F64, force: F64 }
 type Change { gap: F64, force: F64 }
 
 // `reach` is the fraction of the step that would take some gap or force to 0. It may be above 1.
-type Step { moves: List<F64>, changes: List<Change>, reach: F64 }
+type BarrierStep { moves: List<F64>, changes: List<Change>, reach: F64 }
 
 // A wall this soft bends even the tie-break by only a ten-thousandth of a cent.
 const hard = 1e-27
@@ -32,7 +32,7 @@ const least_gap = 1e-9
 
 // `cents` has to be within the limits, and well inside them where there's room. A place whose pin
 // isn't free stays where it is.
-pub fn cheapest(
+pub fn descend_by_walls(
   cost: PhraseCost,
   curvature: Skyline,
   limits: [F64],
@@ -57,10 +57,10 @@ pub fn cheapest(
 
     // A trial step aims for walls that are quite hard. The nearer it gets, the bolder the real one
     // is. That also allows for the product of each wall's two changes, which the trial left out.
-    trial = newton_step(cost, springs, downhill, walls, walls.map(_ => 0.0))
+    trial = barrier_step(cost, springs, downhill, walls, walls.map(_ => 0.0))
     shrink = (softness_after(walls, trial) / softness).powi(3)
     aims = trial.changes.map(change => shrink * softness - change.gap * change.force)
-    step = newton_step(cost, springs, downhill, walls, aims)
+    step = barrier_step(cost, springs, downhill, walls, aims)
 
     // It stops just short, so that every gap and force stays above 0.
     fraction = min(step.reach * (1.0 - shrink.clamp(1e-6, 1e-2)), 1.0)
@@ -91,15 +91,15 @@ fn first_walls(limits: [F64], pins: [Pin], cents: [F64], downhill: [Wide]) -> Li
   walls
 }
 
-// Returns the step that would balance the cost against the walls, and give each the softness that's
-// aimed for it.
-fn newton_step(
+// Returns the Newton step that would balance the cost against the walls, and give each the softness
+// that's aimed for it.
+fn barrier_step(
   cost: PhraseCost,
   springs: Springs,
   downhill: [Wide],
   walls: [Wall],
   aims: [F64],
-) -> Step {
+) -> BarrierStep {
   proved require springs.stiffness.size == cost.places and downhill.size == cost.places
   proved require aims.size == walls.size and every wall in walls { wall.place < cost.places }
   claim result.moves.size == cost.places and result.changes.size == walls.size
@@ -119,11 +119,11 @@ fn newton_step(
     steepest = max(steepest, max(-gap / wall.gap, -force / wall.force))
   }
 
-  Step { moves, changes, reach: 1.0 / steepest }
+  BarrierStep { moves, changes, reach: 1.0 / steepest }
 }
 
 // Returns the walls' mean softness after as much of a step as they allow.
-fn softness_after(walls: [Wall], step: Step) -> F64 {
+fn softness_after(walls: [Wall], step: BarrierStep) -> F64 {
   proved require step.changes.size == walls.size
 
   var total = 0.0

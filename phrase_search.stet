@@ -1,7 +1,7 @@
 // Finds a phrase's cheapest tuning within the limits.
 //
-// This is an active-set method, like the one for a chord in search.stet. Here a chord's total can
-// be pinned at the drift bound, just as a voice can at the maximum offset.
+// This is an active-set method, like the one for a chord in chord_search.stet. Here a chord's total
+// can be pinned at the drift bound, just as a voice can at the maximum offset.
 //
 // Each step solves the whole phrase again, and a long one may need thousands of pins. So the search
 // pins several chords in a step, and lets go of all the pins that it can at once. That settles most
@@ -9,13 +9,13 @@
 // one that it doesn't settle soon is left to barrier.stet, which is slower but steady.
 
 import ./barrier
+import ./chord_search { Pin, first_pin }
 import ./phrase_cost { PhraseCost, Span }
-import ./search { Pin, first_pin }
 import ./skyline { Skyline }
 import ./springs { Springs, slack, stiff }
 
 // For each place, `moves` has its change, and `pushes` how hard it then presses sharp on its pin.
-type Step { moves: List<F64>, pushes: List<F64> }
+type PhraseStep { moves: List<F64>, pushes: List<F64> }
 
 // The place in a chord that would pass its limit first, and the fraction of a step that takes it
 // there.
@@ -29,7 +29,7 @@ const negligible_cents = 1e-9
 const usual_steps = 25
 
 // Returns the offsets of each chord. The limits have to have room for the fixed voices.
-pub fn cheapest(
+pub fn cheapest_phrase(
   cost: PhraseCost,
   max_offset: F64,
   max_drift: F64,
@@ -48,14 +48,14 @@ pub fn cheapest(
   curvature = cost.curvature()
   start = starting_point(cost, max_offset, limits)
   pins = first_pins(cost, limits)
-  cents = descend(cost, curvature, limits, pins, start, max_steps)
-    else barrier.cheapest(cost, curvature, limits, pins, start)
+  cents = descend_by_pins(cost, curvature, limits, pins, start, max_steps)
+    else barrier.descend_by_walls(cost, curvature, limits, pins, start)
   cost.spans.map(span => copy cents[span.first..span.total])
 }
 
 // Each step pins places that would pass their limits, and lets go of those that pull back inside.
 // Returns none if there are still some of either after `max_steps`.
-fn descend(
+fn descend_by_pins(
   cost: PhraseCost,
   curvature: Skyline,
   limits: [F64],
@@ -70,7 +70,7 @@ fn descend(
   claim terminates
 
   for taken in 0..max_steps {
-    step = newton_step(cost, copy curvature, cents, pins)
+    step = phrase_step(cost, copy curvature, cents, pins)
     stops = cost.spans.filter_map(span => first_stop(span, cents, step.moves, limits))
     pulled = pulled_inward(step.pushes, pins)
     advance(edit cents, edit pins, step.moves, stops, batch_after(taken))
@@ -146,8 +146,8 @@ fn advance(edit cents: [F64], edit pins: [Pin], moves: [F64], stops: [Stop], bat
   for place, move in moves { cents[place] += fractions[place] * move }
 }
 
-// Returns the step to the lowest cost that the pins allow, ignoring the other limits.
-fn newton_step(cost: PhraseCost, take curvature: Skyline, cents: [F64], pins: [Pin]) -> Step {
+// Returns the Newton step to the lowest cost that the pins allow, ignoring the other limits.
+fn phrase_step(cost: PhraseCost, take curvature: Skyline, cents: [F64], pins: [Pin]) -> PhraseStep {
   proved require curvature.rows.size == cost.places
   proved require cents.size == cost.places and pins.size == cost.places
   claim result.moves.size == cost.places and result.pushes.size == cost.places
@@ -160,7 +160,7 @@ fn newton_step(cost: PhraseCost, take curvature: Skyline, cents: [F64], pins: [P
     if pin != :free { moves[place] = 0.0 }
   }
 
-  Step { moves, pushes }
+  PhraseStep { moves, pushes }
 }
 
 // Finds the place in one chord that the moves would take past its limit first.

@@ -1,9 +1,9 @@
 import random
+import ./chord_search { random_fixed }
 import ./cost { Anchor, Stretch }
 import ./intervals { Cents, Weight }
 import ./phrase_cost { Demand }
 import ./score { Tie }
-import ./search { random_fixed }
 
 fn are_near(found: [List<F64>], expected: [F64]) -> Bool {
   offsets = found.flat_map(chord => chord)
@@ -27,39 +27,47 @@ fn third_then_solo(hold_weight: Weight, fixed: [Cents?; 3] = [none, none, none])
 test "with room to spare, every wish is met, as near to equal temperament as can be" {
   steps = any_steps()
   hold_weight = each(5e-324, 1.0, 1e300)
-  expect are_near(cheapest(third_then_solo(hold_weight), 50.0, 50.0, steps), [8.0, -4.0, -4.0])
-  expect are_near(cheapest(third_then_solo(0.0), 50.0, 50.0, steps), [6.0, -6.0, 0.0])
+  expect are_near(cheapest_phrase(third_then_solo(hold_weight), 50.0, 50.0, steps), [
+    8.0, -4.0, -4.0,
+  ])
+  expect are_near(cheapest_phrase(third_then_solo(0.0), 50.0, 50.0, steps), [6.0, -6.0, 0.0])
 }
 
 test "the whole phrase moves to keep a limit, if that costs nothing" {
   steps = any_steps()
-  expect are_near(cheapest(third_then_solo(1.0), 7.0, 50.0, steps), [7.0, -5.0, -5.0])
-  expect are_near(cheapest(third_then_solo(1.0), 50.0, 3.0, steps), [9.0, -3.0, -3.0])
+  expect are_near(cheapest_phrase(third_then_solo(1.0), 7.0, 50.0, steps), [7.0, -5.0, -5.0])
+  expect are_near(cheapest_phrase(third_then_solo(1.0), 50.0, 3.0, steps), [9.0, -3.0, -3.0])
 }
 
 test "where the limits leave no way to meet every wish, the miss is shared by weight" {
   steps = any_steps()
-  expect are_near(cheapest(third_then_solo(4.0), 50.0, 0.0, steps), [3.0, -3.0, 0.0])
-  expect are_near(cheapest(third_then_solo(1.0), 0.0, each(0.0, 5.0), steps), [0.0, 0.0, 0.0])
+  expect are_near(cheapest_phrase(third_then_solo(4.0), 50.0, 0.0, steps), [3.0, -3.0, 0.0])
+  expect are_near(cheapest_phrase(third_then_solo(1.0), 0.0, each(0.0, 5.0), steps), [
+    0.0, 0.0, 0.0,
+  ])
 }
 
 test "the phrase is tuned around a fixed voice, in whichever chord it is" {
   steps = any_steps()
   cost = third_then_solo(1.0, each([14, none, none], [none, 2, none], [none, none, 2]))
-  expect are_near(cheapest(cost, 50.0, 50.0, steps), [14.0, 2.0, 2.0])
+  expect are_near(cheapest_phrase(cost, 50.0, 50.0, steps), [14.0, 2.0, 2.0])
 }
 
 test "between two fixed voices, the miss is shared by weight" {
   steps = any_steps()
-  expect are_near(cheapest(third_then_solo(3.0, [0, none, 0]), 50.0, 50.0, steps), [0.0, -3.0, 0.0])
+  expect are_near(cheapest_phrase(third_then_solo(3.0, [0, none, 0]), 50.0, 50.0, steps), [
+    0.0, -3.0, 0.0,
+  ])
 }
 
 test "a fixed voice may leave the others just one place to be" {
   steps = any_steps()
-  expect are_near(cheapest(third_then_solo(1.0, [-9, none, none]), 9.0, 0.0, steps), [
+  expect are_near(cheapest_phrase(third_then_solo(1.0, [-9, none, none]), 9.0, 0.0, steps), [
     -9.0, 9.0, 0.0,
   ])
-  expect are_near(cheapest(third_then_solo(1.0, [-9, 9, 0]), 9.0, 0.0, steps), [-9.0, 9.0, 0.0])
+  expect are_near(cheapest_phrase(third_then_solo(1.0, [-9, 9, 0]), 9.0, 0.0, steps), [
+    -9.0, 9.0, 0.0,
+  ])
 }
 
 fn all_free(voices: Size) -> List<Cents?> { List.filled(voices, none) }
@@ -95,7 +103,7 @@ fn random_cost(
 // Every allowed direction is a mix of raising one free voice, lowering one, and doing both at once
 // in the same chord. So if none of those is downhill, a convex cost is at its lowest.
 fn expect_cheapest(cost: PhraseCost, max_offset: F64, max_drift: F64, steps: Size) {
-  chords = cheapest(cost, max_offset, max_drift, steps)
+  chords = cheapest_phrase(cost, max_offset, max_drift, steps)
   downhill = cost.downhill(chords.flat_map(offsets => offsets + [offsets.sum()]))
   for at, offsets in chords {
     max_total = max_drift * F64(offsets.size)
@@ -161,6 +169,6 @@ test "one chord is tuned around its holds, or else its home" {
   hold = Anchor { voice: 0, cents: -6.0, weight: 3.0 }
   cost = PhraseCost.of_chord([none, none, none], [third], [hold], 2.0)
   steps = any_steps()
-  expect are_near(cheapest(cost, 50.0, 50.0, steps), [-6.0, -20.0, 2.0])
-  expect are_near(cheapest(cost, 16.0, 50.0, steps), [-5.0, -16.0, 2.0])
+  expect are_near(cheapest_phrase(cost, 50.0, 50.0, steps), [-6.0, -20.0, 2.0])
+  expect are_near(cheapest_phrase(cost, 16.0, 50.0, steps), [-5.0, -16.0, 2.0])
 }

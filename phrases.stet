@@ -80,5 +80,5 @@ fn search(phrase: [Demand], limits: Limits, hold_weight: Weight) -> List<List<F6
 
   reach = limits.reach()
   cost = PhraseCost(phrase, hold_weight)
-  phrase_search.cheapest(cost, F64(reach.max_offset), F64(reach.max_drift))
+  phrase_search.cheapest_phrase(cost, F64(reach.max_offset), F64(reach.max_drift))
 }

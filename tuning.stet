@@ -2,13 +2,13 @@
 
 part proofs/tuning
 
+import ./chord_search
 import ./cost { Anchor, Cost, Stretch, are_too_uneven }
 import ./intervals { Cents, Weight }
 import ./limits { Limit, Limits, are_within_reach, drift_of, keep_fixed }
 import ./phrase_cost { PhraseCost }
 import ./phrase_search
 import ./score { Chord, Interval, intervals_in, is_struck_afresh }
-import ./search
 import ./slides { Slide, lists_slides }
 
 // `offsets` has each note's distance from equal temperament, in the order of the chord's notes.
@@ -171,9 +171,15 @@ pub fn tune(
   stretches = wishes.map(wish => wish.stretch())
   proposed = if are_too_uneven(stretches, holds) {
     cost = PhraseCost.of_chord(fixed, stretches, holds, level)
-    phrase_search.cheapest(cost, max_offset, max_drift)[0]
+    phrase_search.cheapest_phrase(cost, max_offset, max_drift)[0]
   } else {
-    search.cheapest(Cost(fixed.size, stretches, holds, level), fixed, level, max_offset, max_drift)
+    chord_search.cheapest_chord(
+      Cost(fixed.size, stretches, holds, level),
+      fixed,
+      level,
+      max_offset,
+      max_drift,
+    )
   }
 
   settle(proposed, fixed, wishes, drift, limits, tolerance)

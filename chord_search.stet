@@ -5,7 +5,7 @@
 // is pinned there, and is let go again if the gradient comes to pull it back inside. A fixed voice
 // is pinned from the start, and is never let go.
 
-part proofs/search
+part proofs/chord_search
 
 import ./cholesky { Cholesky }
 import ./cost { Cost }
@@ -23,7 +23,7 @@ pub table Pin | outward: F64 {
 type Drift = loose | pinned
 
 // `moves` has a change for each voice. `push` is the slope that it takes to keep a pinned drift.
-type Step { moves: List<F64>, push: F64 }
+type ChordStep { moves: List<F64>, push: F64 }
 
 // Each repeat of a search leaves a fraction of the tie-break's pull. Two are usually enough, but a
 // chain of forty light weights can take dozens.
@@ -36,7 +36,7 @@ const far_cents = 200.0
 
 // The search starts with every free voice at `level`, which has to be within both limits. The
 // limits have to have room for the fixed voices.
-pub fn cheapest(
+pub fn cheapest_chord(
   cost: Cost,
   fixed: [Cents?],
   level: F64,
@@ -111,7 +111,7 @@ fn descend(cost: Cost, fixed: [Cents?], start: F64, max_offset: F64, drift: Drif
     invariant pins.size == cost.voices and offsets.size == cost.voices
     decreases (unsettled(settled, [], cost.voices), pins.count(pin => pin == :free))
 
-    step = newton_step(cost.gradient(offsets), curvature, pins, drift)
+    step = chord_step(cost.gradient(offsets), curvature, pins, drift)
     if first_to_meet_limit(offsets, step.moves, max_offset) is some((voice, fraction)) {
       for i, move in step.moves { offsets[i] += fraction * move }
       pins[voice] = if step.moves[voice] > 0.0 { :sharp } else { :flat }
@@ -138,7 +138,7 @@ pub fn first_pin(fixed: Cents?) -> Pin {
 }
 
 // Returns the step to the lowest cost that the free voices can reach, ignoring the maximum offset.
-fn newton_step(gradient: [F64], curvature: [List<F64>], pins: [Pin], drift: Drift) -> Step {
+fn chord_step(gradient: [F64], curvature: [List<F64>], pins: [Pin], drift: Drift) -> ChordStep {
   claim result.moves.size == pins.size
   claim every voice, pin in pins { pin == :free or result.moves[voice] == 0.0 }
 
@@ -147,7 +147,7 @@ fn newton_step(gradient: [F64], curvature: [List<F64>], pins: [Pin], drift: Drif
 
   // The last free voice can't move without changing the drift. Its move is left at exactly 0, so
   // that a rounding error never pins it.
-  if drift == :pinned and free is [only] { return Step { moves, push: -gradient[only] } }
+  if drift == :pinned and free is [only] { return ChordStep { moves, push: -gradient[only] } }
 
   equations = Cholesky(free.size, (i, j) => curvature[free[i]][free[j]])
   downhill = equations.solve(free.map(voice => -gradient[voice]))
@@ -155,7 +155,7 @@ fn newton_step(gradient: [F64], curvature: [List<F64>], pins: [Pin], drift: Drif
   push = if drift == :pinned { downhill.sum() / give.sum() } else { 0.0 }
   for i, voice in free { moves[voice] = downhill[i] - push * give[i] }
 
-  Step { moves, push }
+  ChordStep { moves, push }
 }
 
 // If the moves would pass the maximum offset, returns the voice that gets there first, and the

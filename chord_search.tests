@@ -12,41 +12,43 @@ fn third(held: F64, hold_weight: F64) -> Cost {
 }
 
 test "with room to spare, every wish is met" {
-  expect are_near(cheapest(third(-6.0, 1.0), [none, none], 0.0, 50.0, 50.0), [-6.0, -20.0])
-  expect are_near(cheapest(third(-6.0, 0.0), [none, none], 0.0, 50.0, 50.0), [7.0, -7.0])
+  expect are_near(cheapest_chord(third(-6.0, 1.0), [none, none], 0.0, 50.0, 50.0), [-6.0, -20.0])
+  expect are_near(cheapest_chord(third(-6.0, 0.0), [none, none], 0.0, 50.0, 50.0), [7.0, -7.0])
 }
 
 test "at the maximum offset, the miss is shared by weight" {
-  expect are_near(cheapest(third(-6.0, 3.0), [none, none], 0.0, 16.0, 50.0), [-5.0, -16.0])
+  expect are_near(cheapest_chord(third(-6.0, 3.0), [none, none], 0.0, 16.0, 50.0), [-5.0, -16.0])
 }
 
 test "at the drift bound, the miss is shared by weight" {
-  expect are_near(cheapest(third(-6.0, 4.0), [none, none], 0.0, 50.0, 10.0), [-4.5, -15.5])
-  expect are_near(cheapest(third(20.0, 4.0), [none, none], 0.0, 50.0, 10.0), [18.5, 1.5])
+  expect are_near(cheapest_chord(third(-6.0, 4.0), [none, none], 0.0, 50.0, 10.0), [-4.5, -15.5])
+  expect are_near(cheapest_chord(third(20.0, 4.0), [none, none], 0.0, 50.0, 10.0), [18.5, 1.5])
 }
 
 test "limits of zero leave equal temperament" {
-  expect are_near(cheapest(third(-6.0, 1.0), [none, none], 0.0, 0.0, each(0.0, 5.0)), [0.0, 0.0])
+  expect are_near(cheapest_chord(third(-6.0, 1.0), [none, none], 0.0, 0.0, each(0.0, 5.0)), [
+    0.0, 0.0,
+  ])
 }
 
 test "a fixed voice stays where it's put, however firmly it's held elsewhere" {
   cost = third(-6.0, each(0.0, 1.0, 1e300))
-  expect are_near(cheapest(cost, [5, none], 0.0, 50.0, 50.0), [5.0, -9.0])
-  expect are_near(cheapest(cost, [5, 5], 0.0, 50.0, 50.0), [5.0, 5.0])
+  expect are_near(cheapest_chord(cost, [5, none], 0.0, 50.0, 50.0), [5.0, -9.0])
+  expect are_near(cheapest_chord(cost, [5, 5], 0.0, 50.0, 50.0), [5.0, 5.0])
 }
 
 test "beside a fixed voice, the free one pays for either limit alone" {
-  expect are_near(cheapest(third(0.0, 0.0), [-5, none], 0.0, 16.0, 50.0), [-5.0, -16.0])
-  expect are_near(cheapest(third(0.0, 0.0), [-5, none], 0.0, 50.0, 10.0), [-5.0, -15.0])
-  expect are_near(cheapest(third(0.0, 0.0), [-16, none], 0.0, 16.0, 0.0), [-16.0, 16.0])
+  expect are_near(cheapest_chord(third(0.0, 0.0), [-5, none], 0.0, 16.0, 50.0), [-5.0, -16.0])
+  expect are_near(cheapest_chord(third(0.0, 0.0), [-5, none], 0.0, 50.0, 10.0), [-5.0, -15.0])
+  expect are_near(cheapest_chord(third(0.0, 0.0), [-16, none], 0.0, 16.0, 0.0), [-16.0, 16.0])
 }
 
 test "fixed voices whose floats add up to just past the bound are left alone" {
-  expect cheapest(third(0.0, 0.0), [0.1, 0.2], 0.0, 1.0, 0.15) == [0.1, 0.2]
+  expect cheapest_chord(third(0.0, 0.0), [0.1, 0.2], 0.0, 1.0, 0.15) == [0.1, 0.2]
 }
 
 test "a free voice follows a fixed one, however far that is" {
-  found = cheapest(third(0.0, 0.0), [900_000_000, none], 0.0, 1e9, 1e9)
+  found = cheapest_chord(third(0.0, 0.0), [900_000_000, none], 0.0, 1e9, 1e9)
   expect are_near(found, [900_000_000.0, 899_999_986.0])
 }
 
@@ -98,7 +100,7 @@ pub fn random_fixed(
 // Every allowed direction is a mix of raising one free voice, lowering one, and doing both at once.
 // So if none of those helps, a convex cost is at its lowest.
 fn expect_cheapest(cost: Cost, fixed: [Cents?], level: F64, max_offset: F64, max_drift: F64) {
-  best = cheapest(cost, fixed, level, max_offset, max_drift)
+  best = cheapest_chord(cost, fixed, level, max_offset, max_drift)
   expect fits(best, max_offset, max_drift)
   expect every voice, given in fixed { given is none or given.map(F64) == best[voice] }
 

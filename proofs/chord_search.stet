@@ -1,6 +1,6 @@
 // Why the search ends: there are only so many ways to pin the voices.
 
-part of search
+part of chord_search
 
 // Counts the ways to pin `left` more voices after `start` that the search hasn't settled on.
 spec fn unsettled(settled: Set<List<Pin>>, start: [Pin], left: Int) -> Int {
