@@ -4,7 +4,6 @@
 // This is Mehrotra's interior-point method. Each limit is a soft wall, which pushes harder the
 // nearer its place comes. Every step stiffens the walls, until they only push what touches them.
 
-import ./chord_search { Pin }
 import ./phrase_cost { PhraseCost }
 import ./skyline { Skyline }
 import ./springs { Springs, stiff }
@@ -30,27 +29,27 @@ const max_steps = 150
 // Fixed voices may leave the others no room at all, and a wall has to start with some.
 const least_gap = 1e-9
 
-// `cents` has to be within the limits, and well inside them where there's room. A place whose pin
-// isn't free stays where it is.
+// `cents` has to be within the limits, and well inside them where there's room. A fixed place
+// stays where it is.
 pub fn descend_by_walls(
   cost: PhraseCost,
   curvature: Skyline,
   limits: [F64],
-  pins: [Pin],
+  is_fixed: [Bool],
   take cents: List<F64>,
 ) -> List<F64> {
   proved require curvature.rows.size == cost.places and limits.size == cost.places
-  proved require pins.size == cost.places and cents.size == cost.places
+  proved require is_fixed.size == cost.places and cents.size == cost.places
   claim result.size == cost.places
   claim never panics
   claim terminates
 
-  var walls = first_walls(limits, pins, cents, cost.downhill(cents))
+  var walls = first_walls(limits, is_fixed, cents, cost.downhill(cents))
   for _ in 0..max_steps {
     softness = walls.sum(wall => wall.gap * wall.force) / F64(walls.size)
     if walls.is_empty() or softness < hard { break }
 
-    var stiffness = pins.map(pin => if pin == :free { 0.0 } else { stiff })
+    var stiffness = is_fixed.map(stays => if stays { stiff } else { 0.0 })
     for wall in walls { stiffness[wall.place] += wall.force / wall.gap }
     springs = Springs(cost, copy curvature, stiffness)
     downhill = cost.downhill(cents)
@@ -65,8 +64,8 @@ pub fn descend_by_walls(
     // It stops just short, so that every gap and force stays above 0.
     fraction = min(step.reach * (1.0 - shrink.clamp(1e-6, 1e-2)), 1.0)
     walls = List.filled_by(walls.size, i => walls[i].after(step.changes[i], fraction))
-    for place, pin in pins {
-      if pin == :free { cents[place] += fraction * step.moves[place] }
+    for place, move in step.moves {
+      if not is_fixed[place] { cents[place] += fraction * move }
     }
   }
 
@@ -74,16 +73,16 @@ pub fn descend_by_walls(
 }
 
 // The walls start equally soft, and soft enough to hold off the cost's hardest pull.
-fn first_walls(limits: [F64], pins: [Pin], cents: [F64], downhill: [Wide]) -> List<Wall> {
-  proved require limits.size == pins.size and cents.size == pins.size
-  claim every wall in result { wall.place < pins.size }
+fn first_walls(limits: [F64], is_fixed: [Bool], cents: [F64], downhill: [Wide]) -> List<Wall> {
+  proved require limits.size == is_fixed.size and cents.size == is_fixed.size
+  claim every wall in result { wall.place < is_fixed.size }
 
   softness = 1.0 + 10.0 * (downhill.map(pull => pull.high.abs()).max() else 0.0)
   var walls = List<Wall>()
-  for place, pin in pins {
-    if pin != :free { continue }
+  for place, limit in limits {
+    if is_fixed[place] { continue }
     for outward in [-1.0, 1.0] {
-      gap = max(limits[place] - outward * cents[place], least_gap)
+      gap = max(limit - outward * cents[place], least_gap)
       walls.push(Wall { place, outward, gap, force: softness / gap })
     }
   }

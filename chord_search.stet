@@ -10,14 +10,7 @@ part proofs/chord_search
 import ./cholesky { Cholesky }
 import ./cost { Cost }
 import ./intervals { Cents }
-
-// Where a voice is pinned, if anywhere, and the direction of the limit that it's at.
-pub table Pin | outward: F64 {
-  free        | 0.0
-  flat        | -1.0
-  sharp       | 1.0
-  fixed       | 0.0
-}
+import ./pinning { Pin, first_pin }
 
 // Whether the search may change the mean of the offsets.
 type Drift = loose | pinned
@@ -131,10 +124,6 @@ fn descend(cost: Cost, fixed: [Cents?], start: F64, max_offset: F64, drift: Drif
     voice = most_pulled_inward(cost.gradient(offsets), step.push, pins) else return offsets
     pins[voice] = :free
   }
-}
-
-pub fn first_pin(fixed: Cents?) -> Pin {
-  if fixed is none { :free } else { :fixed }
 }
 
 // Returns the step to the lowest cost that the free voices can reach, ignoring the maximum offset.

@@ -9,8 +9,8 @@
 // one that it doesn't settle soon is left to barrier.stet, which is slower but steady.
 
 import ./barrier
-import ./chord_search { Pin, first_pin }
 import ./phrase_cost { PhraseCost, Span }
+import ./pinning { Pin, first_pin }
 import ./skyline { Skyline }
 import ./springs { Springs, slack, stiff }
 
@@ -49,7 +49,7 @@ pub fn cheapest_phrase(
   start = starting_point(cost, max_offset, limits)
   pins = first_pins(cost, limits)
   cents = descend_by_pins(cost, curvature, limits, pins, start, max_steps)
-    else barrier.descend_by_walls(cost, curvature, limits, pins, start)
+    else barrier.descend_by_walls(cost, curvature, limits, pins.map(pin => pin == :fixed), start)
   cost.spans.map(span => copy cents[span.first..span.total])
 }
 
