@@ -28,7 +28,16 @@ const negligible_cents = 1e-9
 // Pins are tried for this many steps, which take about half as long as the barrier would.
 const usual_steps = 25
 
+// One pin can take the strain off thousands of chords, and pins that weren't needed are slow to
+// come out. So the first `single_steps` pin one chord each, and every later step pins
+// `batch_growth` times as many as the one before.
+const single_steps = 5
+const batch_growth = 4
+
 // Returns the offsets of each chord. The limits have to have room for the fixed voices.
+//
+// `max_steps` is only here for tests, which pass 0 to try the barrier on phrases that pins would
+// have settled.
 pub fn cheapest_phrase(
   cost: PhraseCost,
   max_offset: F64,
@@ -69,21 +78,19 @@ fn descend_by_pins(
   claim never panics
   claim terminates
 
+  var batch: Size = 1
   for taken in 0..max_steps {
+    if taken >= single_steps { batch = min(batch * batch_growth, cost.spans.size) }
     step = phrase_step(cost, copy curvature, cents, pins)
     stops = cost.spans.filter_map(span => first_stop(span, cents, step.moves, limits))
     pulled = pulled_inward(step.pushes, pins)
-    advance(edit cents, edit pins, step.moves, stops, batch_after(taken))
+    advance(edit cents, edit pins, step.moves, stops, batch)
     if stops.is_empty() and pulled.is_empty() { return cents }
     for place in pulled { pins[place] = :free }
   }
 
   none
 }
-
-// Returns how many chords to pin in a step. One pin can take the strain off thousands of chords,
-// and pins that weren't needed are slow to come out. So the first few are put in one at a time.
-fn batch_after(steps: Size) -> Size { 1 << (2 * (steps - 4).clamp(0, 20)) }
 
 // A place whose limit is 0 is at both its limits, so it's fixed. If it were pinned at just one, it
 // would be let go whenever it pressed on the other.

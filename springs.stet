@@ -1,7 +1,12 @@
 // Finds how a phrase gives way when each of its places is held back by a spring.
 //
-// That's how a search keeps to the limits. A pin is a very stiff spring, and a free place hangs on
-// a very slack one. Neither shows in the answer, and the equations keep one shape whatever is held.
+// That's how both searches of a phrase keep to the limits, with equations that have one shape
+// whatever is held back.
+//
+// In phrase_search.stet, a pin is a very stiff spring, and a free place hangs on a very slack one.
+// Neither shows in the answer. In barrier.stet, a fixed place has the same stiff spring, and each
+// other place has one that stands for its two walls. That gets stiffer as a wall comes nearer and
+// pushes harder.
 
 import ./phrase_cost { PhraseCost }
 import ./skyline { Factors, Skyline }
