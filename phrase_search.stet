@@ -158,6 +158,7 @@ fn phrase_step(cost: PhraseCost, take curvature: Skyline, cents: [F64], pins: [P
   proved require curvature.rows.size == cost.places
   proved require cents.size == cost.places and pins.size == cost.places
   claim result.moves.size == cost.places and result.pushes.size == cost.places
+  claim every place, pin in pins { pin == :free or result.moves[place] == 0.0 }
   claim never panics
 
   springs = Springs(cost, curvature, pins.map(pin => if pin == :free { slack } else { stiff }))
