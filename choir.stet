@@ -188,11 +188,10 @@ fn demands_of(progression: [Chord], wishes: [List<Wish>]) -> List<Demand> {
   }
 
   claim result.size == progression.size and are_well_formed(result)
-  claim every at, chord in progression { result[at].voices == chord.notes.size }
+  claim every at, chord in progression { result[at].voices() == chord.notes.size }
   claim never panics
 
   List.filled_by(progression.size, at => Demand {
-    voices: progression[at].notes.size,
     fixed: progression[at].fixed_offsets(),
     stretches: wishes[at].map(wish => wish.stretch()),
     ties: score.ties_in(progression, at),

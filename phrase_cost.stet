@@ -10,18 +10,20 @@ import ./skyline { Skyline }
 import ./intervals { Cents, Weight }
 import ./wide { Wide }
 
-// What's asked of one chord. Its stretches and ties go by positions in their own chords.
-pub data Demand { voices: Size, fixed: List<Cents?>, stretches: List<Stretch>, ties: List<Tie> }
+// What's asked of one chord. `fixed` has an entry for each of its voices. Its stretches and ties go
+// by positions in their own chords.
+pub data Demand { fixed: List<Cents?>, stretches: List<Stretch>, ties: List<Tie> }
+
+pub fn Demand.voices(self) -> Size { @fixed.size }
 
 // Whether each demand names only its own chord's voices, and holds only those of the chord before.
 pub spec fn are_well_formed(demands: [Demand]) -> Bool {
   every at, demand in demands {
-    demand.fixed.size == demand.voices
-      and (every stretch in demand.stretches {
-        stretch.lower < demand.voices and stretch.upper < demand.voices
-      })
+    (every stretch in demand.stretches {
+      stretch.lower < demand.voices() and stretch.upper < demand.voices()
+    })
       and every tie in demand.ties {
-        at > 0 and tie.note < demand.voices and tie.from < demands[at - 1].voices
+        at > 0 and tie.note < demand.voices() and tie.from < demands[at - 1].voices()
       }
   }
 }
@@ -54,20 +56,20 @@ const tie_break = 1e-19
 pub fn PhraseCost.new(demands: [Demand], hold_weight: Weight) -> PhraseCost {
   proved require are_well_formed(demands)
   claim result.spans.size == demands.size
-  claim every at, span in result.spans { span.total - span.first == demands[at].voices }
+  claim every at, span in result.spans { span.total - span.first == demands[at].voices() }
 
   var spans = List<Span>(), fixed = List<Cents?>(), tie_breaks = List<F64>()
   var stretches = List<Stretch>(), holds = List<Stretch>()
   for at, demand in demands {
     invariant spans.size == at and every i, span in spans {
-      span.total - span.first == demands[i].voices and span.total < tie_breaks.size
+      span.total - span.first == demands[i].voices() and span.total < tie_breaks.size
     }
 
     invariant every stretch in stretches { max(stretch.lower, stretch.upper) < tie_breaks.size }
     invariant every hold in holds { max(hold.lower, hold.upper) < tie_breaks.size }
 
     first = tie_breaks.size
-    tie_breaks.grow_by(demand.voices, tie_break)
+    tie_breaks.grow_by(demand.voices(), tie_break)
     spans.push(Span { first, total: tie_breaks.size })
     tie_breaks.push(0.0)
     fixed.extend(demand.fixed)

@@ -7,13 +7,8 @@ fn two_duets(third: Weight, fifth: Weight, hold: Weight) -> PhraseCost {
   first = Stretch { lower: 0, upper: 1, cents: -14.0, weight: third }
   second = Stretch { lower: 0, upper: 1, cents: 2.0, weight: fifth }
   demands = [
-    Demand { voices: 2, fixed: [none, none], stretches: [first], ties: [] },
-    Demand {
-      voices: 2,
-      fixed: [none, none],
-      stretches: [second],
-      ties: [Tie { note: 0, from: 1 }],
-    },
+    Demand { fixed: [none, none], stretches: [first], ties: [] },
+    Demand { fixed: [none, none], stretches: [second], ties: [Tie { note: 0, from: 1 }] },
   ]
 
   PhraseCost(demands, hold)

@@ -17,8 +17,8 @@ fn any_steps() -> Size { each(usual_steps, 0) }
 fn third_then_solo(hold_weight: Weight, fixed: [Cents?; 3] = [none, none, none]) -> PhraseCost {
   third = Stretch { lower: 0, upper: 1, cents: -12.0, weight: 1.0 }
   demands = [
-    Demand { voices: 2, fixed: fixed[..2], stretches: [third], ties: [] },
-    Demand { voices: 1, fixed: fixed[2..], stretches: [], ties: [Tie { note: 0, from: 1 }] },
+    Demand { fixed: fixed[..2], stretches: [third], ties: [] },
+    Demand { fixed: fixed[2..], stretches: [], ties: [Tie { note: 0, from: 1 }] },
   ]
 
   PhraseCost(demands, hold_weight)
@@ -89,12 +89,12 @@ fn random_cost(
         stretches.push(Stretch { lower, upper, cents, weight: weights[rng.below(6)] })
       }
 
-      if upper < (demands.last()?.voices else 0) and rng.below(2) == 0 {
+      if upper < (demands.last()?.voices() else 0) and rng.below(2) == 0 {
         ties.push(Tie { note: upper, from: upper })
       }
     }
 
-    demands.push(Demand { voices, fixed: fix(voices), stretches, ties })
+    demands.push(Demand { fixed: fix(voices), stretches, ties })
   }
 
   PhraseCost(demands, weights[rng.below(6)])

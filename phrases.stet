@@ -35,7 +35,7 @@ spec fn are_found_alone(
 pub fn propose(demands: [Demand], limits: Limits, hold_weight: Weight) -> List<List<F64>> {
   proved require are_well_formed(demands)
   claim result.size == demands.size
-  claim every at, offsets in result { offsets.size == demands[at].voices }
+  claim every at, offsets in result { offsets.size == demands[at].voices() }
   claim every first: Int {
     every end: Int {
       if is_phrase(demands, first, end) {
@@ -74,7 +74,7 @@ pub fn propose(demands: [Demand], limits: Limits, hold_weight: Weight) -> List<L
 fn search(phrase: [Demand], limits: Limits, hold_weight: Weight) -> List<List<F64>> {
   proved require are_well_formed(phrase)
   claim result.size == phrase.size
-  claim every at, offsets in result { offsets.size == phrase[at].voices }
+  claim every at, offsets in result { offsets.size == phrase[at].voices() }
   claim never panics
   claim terminates
 
