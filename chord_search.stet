@@ -29,20 +29,14 @@ const far_cents = 200.0
 
 // The search starts with every free voice at `level`, which has to be within both limits. The
 // limits have to have room for the fixed voices.
-pub fn cheapest_chord(
-  cost: Cost,
-  fixed: [Cents?],
-  level: F64,
-  max_offset: F64,
-  max_drift: F64,
-) -> List<F64> {
-  proved require fixed.size == cost.voices
-  claim result.size == cost.voices
+pub fn cheapest_chord(take cost: Cost, level: F64, max_offset: F64, max_drift: F64) -> List<F64> {
+  claim result.size == old cost.fixed.size
   claim never panics
   claim terminates
 
-  var offsets = lowest_point(cost, fixed, level, max_offset, max_drift)
-  is_far = fixed.any(given => given is some(offset) and (F64(offset) - level).abs() > far_cents)
+  var offsets = lowest_point(cost, level, max_offset, max_drift)
+  is_far =
+    cost.fixed.any(given => given is some(offset) and (F64(offset) - level).abs() > far_cents)
   if not is_far and not cost.yields_to_tie_break() { return offsets }
 
   // The tie-break has made its choice. Once each voice's home is where it already is, it has
@@ -50,7 +44,8 @@ pub fn cheapest_chord(
   var last_move = F64.infinity()
   for _ in 0..max_repeats {
     homes = offsets
-    offsets = lowest_point(cost.with_homes(homes), fixed, level, max_offset, max_drift)
+    cost.move_homes(homes)
+    offsets = lowest_point(cost, level, max_offset, max_drift)
 
     // A move that's hardly shorter than the last is only rounding errors, which would add up.
     move = distance(homes, offsets)
@@ -67,23 +62,16 @@ fn distance(from: [F64], to: [F64]) -> F64 {
   List.filled_by(from.size, voice => (to[voice] - from[voice]).powi(2)).sum().sqrt()
 }
 
-fn lowest_point(
-  cost: Cost,
-  fixed: [Cents?],
-  level: F64,
-  max_offset: F64,
-  max_drift: F64,
-) -> List<F64> {
-  proved require fixed.size == cost.voices
-  claim result.size == cost.voices
+fn lowest_point(cost: Cost, level: F64, max_offset: F64, max_drift: F64) -> List<F64> {
+  claim result.size == cost.fixed.size
 
-  offsets = descend(cost, fixed, level, max_offset, :loose)
+  offsets = descend(cost, level, max_offset, :loose)
   total = offsets.sum()
-  if total.abs() <= max_drift * F64(cost.voices) or not fixed.has(none) { return offsets }
+  if total.abs() <= max_drift * F64(cost.fixed.size) or not cost.fixed.has(none) { return offsets }
 
   // The cost is convex, so if its lowest point is past the bound, the best that's allowed is on it.
   bound = if total > 0.0 { max_drift } else { -max_drift }
-  descend(cost, fixed, balancing_level(fixed, bound), max_offset, :pinned)
+  descend(cost, balancing_level(cost.fixed, bound), max_offset, :pinned)
 }
 
 // Returns the offset that the free voices would all have to sing to give their chord this drift.
@@ -92,17 +80,16 @@ fn balancing_level(fixed: [Cents?], drift: F64) -> F64 {
   drift + shortfall / F64(fixed.count(given => given is none))
 }
 
-fn descend(cost: Cost, fixed: [Cents?], start: F64, max_offset: F64, drift: Drift) -> List<F64> {
-  proved require fixed.size == cost.voices
+fn descend(cost: Cost, start: F64, max_offset: F64, drift: Drift) -> List<F64> {
   claim terminates
 
   curvature = cost.curvature()
-  var offsets = fixed.map(given => given.map(F64) else start)
-  var pins = fixed.map(first_pin)
+  var offsets = cost.fixed.map(given => given.map(F64) else start)
+  var pins = cost.fixed.map(first_pin)
   var settled = Set<List<Pin>>()
   loop {
-    invariant pins.size == cost.voices and offsets.size == cost.voices
-    decreases (unsettled(settled, [], cost.voices), pins.count(pin => pin == :free))
+    invariant pins.size == cost.fixed.size and offsets.size == cost.fixed.size
+    decreases (unsettled(settled, [], cost.fixed.size), pins.count(pin => pin == :free))
 
     step = chord_step(cost.gradient(offsets), curvature, pins, drift)
     if first_to_meet_limit(offsets, step.moves, max_offset) is some((voice, fraction)) {
@@ -119,7 +106,7 @@ fn descend(cost: Cost, fixed: [Cents?], start: F64, max_offset: F64, drift: Drif
     if settled.has(pins) { return offsets }
     spec before = settled
     settled.add(pins)
-    proof settling_leaves_fewer(before, settled, pins, [], cost.voices)
+    proof settling_leaves_fewer(before, settled, pins, [], cost.fixed.size)
 
     voice = most_pulled_inward(cost.gradient(offsets), step.push, pins) else return offsets
     pins[voice] = :free

@@ -1,54 +1,52 @@
 import random
-import ./cost { Anchor, Stretch }
+import ./cost { Anchor, Stretch, with_fixed }
 
 fn are_near(found: [F64], expected: [F64]) -> Bool {
   found.size == expected.size and every i, cents in expected { (found[i] - cents).abs() < 1e-3 }
 }
 
 // Voice 1 wants to be 14 cents below voice 0, which wants to stay at `held`.
-fn third(held: F64, hold_weight: F64) -> Cost {
+fn third(held: F64, hold_weight: F64, fixed: [Cents?; 2] = [none, none]) -> Cost {
   stretch = Stretch { lower: 0, upper: 1, cents: -14.0, weight: 1.0 }
-  Cost.new(2, [stretch], [Anchor { voice: 0, cents: held, weight: hold_weight }], 0.0)
+  Cost.new(fixed, [stretch], [Anchor { voice: 0, cents: held, weight: hold_weight }], 0.0)
 }
 
 test "with room to spare, every wish is met" {
-  expect are_near(cheapest_chord(third(-6.0, 1.0), [none, none], 0.0, 50.0, 50.0), [-6.0, -20.0])
-  expect are_near(cheapest_chord(third(-6.0, 0.0), [none, none], 0.0, 50.0, 50.0), [7.0, -7.0])
+  expect are_near(cheapest_chord(third(-6.0, 1.0), 0.0, 50.0, 50.0), [-6.0, -20.0])
+  expect are_near(cheapest_chord(third(-6.0, 0.0), 0.0, 50.0, 50.0), [7.0, -7.0])
 }
 
 test "at the maximum offset, the miss is shared by weight" {
-  expect are_near(cheapest_chord(third(-6.0, 3.0), [none, none], 0.0, 16.0, 50.0), [-5.0, -16.0])
+  expect are_near(cheapest_chord(third(-6.0, 3.0), 0.0, 16.0, 50.0), [-5.0, -16.0])
 }
 
 test "at the drift bound, the miss is shared by weight" {
-  expect are_near(cheapest_chord(third(-6.0, 4.0), [none, none], 0.0, 50.0, 10.0), [-4.5, -15.5])
-  expect are_near(cheapest_chord(third(20.0, 4.0), [none, none], 0.0, 50.0, 10.0), [18.5, 1.5])
+  expect are_near(cheapest_chord(third(-6.0, 4.0), 0.0, 50.0, 10.0), [-4.5, -15.5])
+  expect are_near(cheapest_chord(third(20.0, 4.0), 0.0, 50.0, 10.0), [18.5, 1.5])
 }
 
 test "limits of zero leave equal temperament" {
-  expect are_near(cheapest_chord(third(-6.0, 1.0), [none, none], 0.0, 0.0, each(0.0, 5.0)), [
-    0.0, 0.0,
-  ])
+  expect are_near(cheapest_chord(third(-6.0, 1.0), 0.0, 0.0, each(0.0, 5.0)), [0.0, 0.0])
 }
 
 test "a fixed voice stays where it's put, however firmly it's held elsewhere" {
-  cost = third(-6.0, each(0.0, 1.0, 1e300))
-  expect are_near(cheapest_chord(cost, [5, none], 0.0, 50.0, 50.0), [5.0, -9.0])
-  expect are_near(cheapest_chord(cost, [5, 5], 0.0, 50.0, 50.0), [5.0, 5.0])
+  weight = each(0.0, 1.0, 1e300)
+  expect are_near(cheapest_chord(third(-6.0, weight, [5, none]), 0.0, 50.0, 50.0), [5.0, -9.0])
+  expect are_near(cheapest_chord(third(-6.0, weight, [5, 5]), 0.0, 50.0, 50.0), [5.0, 5.0])
 }
 
 test "beside a fixed voice, the free one pays for either limit alone" {
-  expect are_near(cheapest_chord(third(0.0, 0.0), [-5, none], 0.0, 16.0, 50.0), [-5.0, -16.0])
-  expect are_near(cheapest_chord(third(0.0, 0.0), [-5, none], 0.0, 50.0, 10.0), [-5.0, -15.0])
-  expect are_near(cheapest_chord(third(0.0, 0.0), [-16, none], 0.0, 16.0, 0.0), [-16.0, 16.0])
+  expect are_near(cheapest_chord(third(0.0, 0.0, [-5, none]), 0.0, 16.0, 50.0), [-5.0, -16.0])
+  expect are_near(cheapest_chord(third(0.0, 0.0, [-5, none]), 0.0, 50.0, 10.0), [-5.0, -15.0])
+  expect are_near(cheapest_chord(third(0.0, 0.0, [-16, none]), 0.0, 16.0, 0.0), [-16.0, 16.0])
 }
 
 test "fixed voices whose floats add up to just past the bound are left alone" {
-  expect cheapest_chord(third(0.0, 0.0), [0.1, 0.2], 0.0, 1.0, 0.15) == [0.1, 0.2]
+  expect cheapest_chord(third(0.0, 0.0, [0.1, 0.2]), 0.0, 1.0, 0.15) == [0.1, 0.2]
 }
 
 test "a free voice follows a fixed one, however far that is" {
-  found = cheapest_chord(third(0.0, 0.0), [900_000_000, none], 0.0, 1e9, 1e9)
+  found = cheapest_chord(third(0.0, 0.0, [900_000_000, none]), 0.0, 1e9, 1e9)
   expect are_near(found, [900_000_000.0, 899_999_986.0])
 }
 
@@ -71,7 +69,7 @@ fn random_cost(edit rng: random.Rng) -> Cost {
     }
   }
 
-  Cost.new(voices, stretches, holds, 0.0)
+  Cost.new(List.filled(voices, none), stretches, holds, 0.0)
 }
 
 fn fits(offsets: [F64], max_offset: F64, max_drift: F64) -> Bool {
@@ -99,16 +97,19 @@ pub fn random_fixed(
 
 // Every allowed direction is a mix of raising one free voice, lowering one, and doing both at once.
 // So if none of those helps, a convex cost is at its lowest.
-fn expect_cheapest(cost: Cost, fixed: [Cents?], level: F64, max_offset: F64, max_drift: F64) {
-  best = cheapest_chord(cost, fixed, level, max_offset, max_drift)
+fn expect_cheapest(cost: Cost, level: F64, max_offset: F64, max_drift: F64) {
+  best = cheapest_chord(cost, level, max_offset, max_drift)
   expect fits(best, max_offset, max_drift)
-  expect every voice, given in fixed { given is none or given.map(F64) == best[voice] }
+  expect every voice, given in cost.fixed { given is none or given.map(F64) == best[voice] }
 
   // The position past the last voice stands for nobody.
   lowest = cost.at(best)
   for raised in 0..=best.size {
     for lowered in 0..=best.size {
-      if [raised, lowered].any(voice => voice < best.size and fixed[voice] is not none) { continue }
+      if [raised, lowered].any(voice => voice < best.size and cost.fixed[voice] is not none) {
+        continue
+      }
+
       var nudged = copy best
       if raised < best.size { nudged[raised] += 1e-3 }
       if lowered < best.size { nudged[lowered] -= 1e-3 }
@@ -122,9 +123,9 @@ test "the answer fits the limits, and no allowed nudge makes it cheaper" (seed: 
   for _ in 0..20 {
     cost = random_cost(edit rng)
     (max_offset, max_drift) = (F64(rng.below(5)) * 5.0, F64(rng.below(5)) * 2.5)
-    expect_cheapest(cost, List.filled(cost.voices, none), 0.0, max_offset, max_drift)
-    fixed = random_fixed(edit rng, cost.voices, max_offset, max_drift)
-    expect_cheapest(cost, fixed, 0.0, max_offset, max_drift)
+    expect_cheapest(cost, 0.0, max_offset, max_drift)
+    fixed = random_fixed(edit rng, cost.fixed.size, max_offset, max_drift)
+    expect_cheapest(with_fixed(cost, fixed), 0.0, max_offset, max_drift)
   }
 }
 
@@ -141,7 +142,7 @@ fn crowded_cost(edit rng: random.Rng, level: F64) -> Cost {
     }
   }
 
-  Cost.new(voices, stretches, holds, level)
+  Cost.new(List.filled(voices, none), stretches, holds, level)
 }
 
 test "a crowded chord is tuned as cheaply as it can be, from any level" (seed: u32) {
@@ -150,8 +151,8 @@ test "a crowded chord is tuned as cheaply as it can be, from any level" (seed: u
     (max_offset, max_drift) = (F64(4 + rng.below(5)), F64(rng.below(5)))
     level = max_drift * F64(rng.below(5) - 2) / 2.0
     cost = crowded_cost(edit rng, level)
-    expect_cheapest(cost, List.filled(cost.voices, none), level, max_offset, max_drift)
-    fixed = random_fixed(edit rng, cost.voices, max_offset, max_drift)
-    expect_cheapest(cost, fixed, level, max_offset, max_drift)
+    expect_cheapest(cost, level, max_offset, max_drift)
+    fixed = random_fixed(edit rng, cost.fixed.size, max_offset, max_drift)
+    expect_cheapest(with_fixed(cost, fixed), level, max_offset, max_drift)
   }
 }

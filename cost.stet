@@ -1,7 +1,7 @@
 // What it costs to tune one chord a certain way: a weighted sum of squared misses, in cents.
 
 import extra/dual
-import ./intervals { Weight }
+import ./intervals { Cents, Weight }
 
 // Asks that the upper voice's offset be `cents` above the lower one's.
 pub data Stretch { lower: Size, upper: Size, cents: F64, weight: Weight }
@@ -11,14 +11,14 @@ pub data Anchor { voice: Size, cents: F64, weight: Weight }
 
 // `homes` has the offset that each voice takes if nothing else decides it.
 pub type Cost {
-  pub readonly voices: Size,
+  pub readonly fixed: List<Cents?>,
   stretches: List<Stretch>,
   anchors: List<Anchor>,
   homes: List<F64>,
 }
-  claim @homes.size == @voices
-  claim every stretch in @stretches { stretch.lower < @voices and stretch.upper < @voices }
-  claim every anchor in @anchors { anchor.voice < @voices }
+  claim @homes.size == @fixed.size
+  claim every stretch in @stretches { stretch.lower < @fixed.size and stretch.upper < @fixed.size }
+  claim every anchor in @anchors { anchor.voice < @fixed.size }
 
 // Every voice is drawn to its home by this weight. It settles what nothing else does, so that
 // there's just one cheapest tuning.
@@ -46,10 +46,13 @@ fn heaviest_of(stretches: [Stretch]) -> Weight? {
 }
 
 // Every voice's home is at `level`. The weights mustn't be too uneven.
-pub fn Cost.new(voices: Size, stretches: [Stretch], holds: [Anchor], level: F64) -> Cost {
-  proved require every stretch in stretches { stretch.lower < voices and stretch.upper < voices }
-  proved require every hold in holds { hold.voice < voices }
-  claim result.voices == voices
+pub fn Cost.new(fixed: [Cents?], stretches: [Stretch], holds: [Anchor], level: F64) -> Cost {
+  proved require every stretch in stretches {
+    stretch.lower < fixed.size and stretch.upper < fixed.size
+  }
+
+  proved require every hold in holds { hold.voice < fixed.size }
+  claim result.fixed == fixed
   claim never panics
 
   wanted = stretches.filter(stretch => stretch.weight > 0.0)
@@ -57,10 +60,10 @@ pub fn Cost.new(voices: Size, stretches: [Stretch], holds: [Anchor], level: F64)
   unit = heaviest_of(stretches) else 1.0
 
   Cost {
-    voices,
+    fixed,
     stretches: wanted.map(stretch => Stretch { ..stretch, weight: counted(stretch.weight, unit) }),
     anchors: kept.map(hold => Anchor { ..hold, weight: counted(hold.weight, unit) }),
-    homes: List.filled(voices, level),
+    homes: List.filled(fixed.size, level),
   }
 }
 
@@ -75,11 +78,11 @@ pub fn Cost.yields_to_tie_break(self) -> Bool {
   @stretches.any(stretch => stretch.weight < firm) or @anchors.any(anchor => anchor.weight < firm)
 }
 
-pub fn Cost.with_homes(self, homes: [F64]) -> Cost {
-  proved require homes.size == @voices
-  claim result.voices == @voices
+pub fn Cost.move_homes(edit self, homes: [F64]) {
+  proved require homes.size == @fixed.size
+  claim @fixed == old @fixed
 
-  Cost { ..self, homes }
+  @homes = homes
 }
 
 pub fn Cost.at<T: Float>(self, offsets: [T]) -> T {
@@ -104,8 +107,8 @@ pub fn Cost.at<T: Float>(self, offsets: [T]) -> T {
 
 // Returns how fast the cost grows as each voice goes sharp.
 pub fn Cost.gradient(self, offsets: [F64]) -> List<F64> {
-  require offsets.size == @voices
-  claim result.size == @voices
+  require offsets.size == @fixed.size
+  claim result.size == @fixed.size
   claim never panics
 
   dual.gradient(duals => @at(duals), offsets)
@@ -113,10 +116,10 @@ pub fn Cost.gradient(self, offsets: [F64]) -> List<F64> {
 
 // Returns the matrix of second derivatives. The cost is quadratic, so they're the same everywhere.
 pub fn Cost.curvature(self) -> List<List<F64>> {
-  claim result.size == @voices and every row in result { row.size == @voices }
+  claim result.size == @fixed.size and every row in result { row.size == @fixed.size }
   claim never panics
 
-  var rows = List.filled(@voices, List.filled(@voices, 0.0))
+  var rows = List.filled(@fixed.size, List.filled(@fixed.size, 0.0))
   for Stretch { lower, upper, weight, .. } in @stretches {
     rows[lower][lower] += 2.0 * weight
     rows[upper][upper] += 2.0 * weight
@@ -125,7 +128,7 @@ pub fn Cost.curvature(self) -> List<List<F64>> {
   }
 
   for Anchor { voice, weight, .. } in @anchors { rows[voice][voice] += 2.0 * weight }
-  for voice in 0..@voices { rows[voice][voice] += 2.0 * tie_break }
+  for voice in 0..@fixed.size { rows[voice][voice] += 2.0 * tie_break }
 
   rows
 }

@@ -1,5 +1,8 @@
 fn is_near(a: F64, b: F64) -> Bool { (a - b).abs() < 1e-6 }
 
+// For tests that try one cost with its voices free, and then with some fixed.
+pub fn with_fixed(cost: Cost, fixed: [Cents?]) -> Cost { Cost { ..cost, fixed } }
+
 // A third and a fifth above voice 0, which holds a note at 5 cents.
 fn triad(scale: F64) -> Cost {
   stretches = [
@@ -7,7 +10,12 @@ fn triad(scale: F64) -> Cost {
     Stretch { lower: 0, upper: 2, cents: 2.0, weight: scale },
   ]
 
-  Cost.new(3, stretches, [Anchor { voice: 0, cents: 5.0, weight: 0.25 * scale }], 0.0)
+  Cost.new(
+    [none, none, none],
+    stretches,
+    [Anchor { voice: 0, cents: 5.0, weight: 0.25 * scale }],
+    0.0,
+  )
 }
 
 test "the cost adds up each squared miss by its weight, whatever the weights' scale" {
@@ -34,12 +42,12 @@ test "the curvature is how the gradient changes" {
 test "a hold counts as at most a million times the heaviest interval" {
   stretch = Stretch { lower: 0, upper: 1, cents: 0.0, weight: 2.0 }
   (weight, counted) = each((1e6, 5e5), (2e6, 1e6), (1e9, 1e6))
-  cost = Cost.new(2, [stretch], [Anchor { voice: 0, cents: 1.0, weight }], 0.0)
+  cost = Cost.new([none, none], [stretch], [Anchor { voice: 0, cents: 1.0, weight }], 0.0)
   expect is_near(cost.at([0.0, 0.0]), counted)
 }
 
 test "with no weight on anything, a voice is still drawn to the choir's level" {
-  cost = Cost.new(1, [], [Anchor { voice: 0, cents: 9.0, weight: 0.0 }], -4.0)
+  cost = Cost.new([none], [], [Anchor { voice: 0, cents: 9.0, weight: 0.0 }], -4.0)
   expect cost.gradient([-4.0]) == [0.0]
   expect cost.gradient([0.0])[0] > 0.0
 }

@@ -173,13 +173,7 @@ pub fn tune(
     cost = PhraseCost.of_chord(fixed, stretches, holds, level)
     phrase_search.cheapest_phrase(cost, max_offset, max_drift)[0]
   } else {
-    chord_search.cheapest_chord(
-      Cost(fixed.size, stretches, holds, level),
-      fixed,
-      level,
-      max_offset,
-      max_drift,
-    )
+    chord_search.cheapest_chord(Cost(fixed, stretches, holds, level), level, max_offset, max_drift)
   }
 
   settle(proposed, fixed, wishes, drift, limits, tolerance)
