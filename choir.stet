@@ -6,13 +6,13 @@
 
 pub module
 
-import ./cost { Anchor }
 import ./intervals
 import ./limits as bounds
 import ./phrase_cost { Demand, are_well_formed }
 import ./phrases
 import ./score { Tie }
 import ./slides { slides_of }
+import ./terms { Anchor }
 import ./tuning { Wish, report_slides, rests_keep_drift, settle, tune }
 
 pub type Cents = intervals.Cents

@@ -1,5 +1,6 @@
 import random
-import ./cost { Anchor, Stretch, with_fixed }
+import ./cost { with_fixed }
+import ./terms { Anchor, Stretch, Terms }
 
 fn are_near(found: [F64], expected: [F64]) -> Bool {
   found.size == expected.size and every i, cents in expected { (found[i] - cents).abs() < 1e-3 }
@@ -8,7 +9,8 @@ fn are_near(found: [F64], expected: [F64]) -> Bool {
 // Voice 1 wants to be 14 cents below voice 0, which wants to stay at `held`.
 fn third(held: F64, hold_weight: F64, fixed: [Cents?; 2] = [none, none]) -> Cost {
   stretch = Stretch { lower: 0, upper: 1, cents: -14.0, weight: 1.0 }
-  Cost.new(fixed, [stretch], [Anchor { voice: 0, cents: held, weight: hold_weight }], 0.0)
+  hold = Anchor { voice: 0, cents: held, weight: hold_weight }
+  Cost.new(fixed, Terms { stretches: [stretch], anchors: [hold] }, 0.0)
 }
 
 test "with room to spare, every wish is met" {
@@ -69,7 +71,7 @@ fn random_cost(edit rng: random.Rng) -> Cost {
     }
   }
 
-  Cost.new(List.filled(voices, none), stretches, holds, 0.0)
+  Cost.new(List.filled(voices, none), Terms { stretches, anchors: holds }, 0.0)
 }
 
 fn fits(offsets: [F64], max_offset: F64, max_drift: F64) -> Bool {
@@ -142,7 +144,7 @@ fn crowded_cost(edit rng: random.Rng, level: F64) -> Cost {
     }
   }
 
-  Cost.new(List.filled(voices, none), stretches, holds, level)
+  Cost.new(List.filled(voices, none), Terms { stretches, anchors: holds }, level)
 }
 
 test "a crowded chord is tuned as cheaply as it can be, from any level" (seed: u32) {

@@ -2,23 +2,11 @@
 
 import extra/dual
 import ./intervals { Cents, Weight }
-
-// Asks that the upper voice's offset be `cents` above the lower one's.
-pub data Stretch { lower: Size, upper: Size, cents: F64, weight: Weight }
-
-// Asks that a voice's offset be `cents`.
-pub data Anchor { voice: Size, cents: F64, weight: Weight }
+import ./terms { Anchor, Stretch, Terms }
 
 // `homes` has the offset that each voice takes if nothing else decides it.
-pub type Cost {
-  pub readonly fixed: List<Cents?>,
-  stretches: List<Stretch>,
-  anchors: List<Anchor>,
-  homes: List<F64>,
-}
-  claim @homes.size == @fixed.size
-  claim every stretch in @stretches { stretch.lower < @fixed.size and stretch.upper < @fixed.size }
-  claim every anchor in @anchors { anchor.voice < @fixed.size }
+pub type Cost { pub readonly fixed: List<Cents?>, terms: Terms, homes: List<F64> }
+  claim @homes.size == @fixed.size and @terms.are_among(@fixed.size)
 
 // Every voice is drawn to its home by this weight. It settles what nothing else does, so that
 // there's just one cheapest tuning.
@@ -34,10 +22,10 @@ const lightest = 1e-6
 const heaviest = 1e6
 
 // Whether some weight is too light to be balanced against the heaviest interval in plain floats.
-pub fn are_too_uneven(stretches: [Stretch], holds: [Anchor]) -> Bool {
-  unit = heaviest_of(stretches) else return false
-  stretches.any(stretch => stretch.weight > 0.0 and stretch.weight / unit < lightest)
-    or holds.any(hold => hold.weight > 0.0 and hold.weight / unit < lightest)
+pub fn are_too_uneven(terms: Terms) -> Bool {
+  unit = heaviest_of(terms.stretches) else return false
+  terms.stretches.any(stretch => stretch.weight > 0.0 and stretch.weight / unit < lightest)
+    or terms.anchors.any(hold => hold.weight > 0.0 and hold.weight / unit < lightest)
 }
 
 fn heaviest_of(stretches: [Stretch]) -> Weight? {
@@ -46,23 +34,15 @@ fn heaviest_of(stretches: [Stretch]) -> Weight? {
 }
 
 // Every voice's home is at `level`. The weights mustn't be too uneven.
-pub fn Cost.new(fixed: [Cents?], stretches: [Stretch], holds: [Anchor], level: F64) -> Cost {
-  proved require every stretch in stretches {
-    stretch.lower < fixed.size and stretch.upper < fixed.size
-  }
-
-  proved require every hold in holds { hold.voice < fixed.size }
+pub fn Cost.new(fixed: [Cents?], take terms: Terms, level: F64) -> Cost {
+  proved require terms.are_among(fixed.size)
   claim result.fixed == fixed
   claim never panics
 
-  wanted = stretches.filter(stretch => stretch.weight > 0.0)
-  kept = holds.filter(hold => hold.weight > 0.0)
-  unit = heaviest_of(stretches) else 1.0
-
+  unit = heaviest_of(terms.stretches) else 1.0
   Cost {
     fixed,
-    stretches: wanted.map(stretch => Stretch { ..stretch, weight: counted(stretch.weight, unit) }),
-    anchors: kept.map(hold => Anchor { ..hold, weight: counted(hold.weight, unit) }),
+    terms: terms.reweighed(weight => counted(weight, unit)),
     homes: List.filled(fixed.size, level),
   }
 }
@@ -75,7 +55,8 @@ fn counted(weight: Weight, unit: Weight) -> Weight {
 
 // Whether some weight is so light that the tie-break could pull a voice away from what it asks.
 pub fn Cost.yields_to_tie_break(self) -> Bool {
-  @stretches.any(stretch => stretch.weight < firm) or @anchors.any(anchor => anchor.weight < firm)
+  @terms.stretches.any(stretch => stretch.weight < firm)
+    or @terms.anchors.any(anchor => anchor.weight < firm)
 }
 
 pub fn Cost.move_homes(edit self, homes: [F64]) {
@@ -87,12 +68,12 @@ pub fn Cost.move_homes(edit self, homes: [F64]) {
 
 pub fn Cost.at<T: Float>(self, offsets: [T]) -> T {
   var total = T(0.0)
-  for stretch in @stretches {
+  for stretch in @terms.stretches {
     miss = offsets[stretch.upper] - offsets[stretch.lower] - stretch.cents
     total += miss * miss * stretch.weight
   }
 
-  for anchor in @anchors {
+  for anchor in @terms.anchors {
     miss = offsets[anchor.voice] - anchor.cents
     total += miss * miss * anchor.weight
   }
@@ -120,14 +101,14 @@ pub fn Cost.curvature(self) -> List<List<F64>> {
   claim never panics
 
   var rows = List.filled(@fixed.size, List.filled(@fixed.size, 0.0))
-  for Stretch { lower, upper, weight, .. } in @stretches {
+  for Stretch { lower, upper, weight, .. } in @terms.stretches {
     rows[lower][lower] += 2.0 * weight
     rows[upper][upper] += 2.0 * weight
     rows[lower][upper] -= 2.0 * weight
     rows[upper][lower] -= 2.0 * weight
   }
 
-  for Anchor { voice, weight, .. } in @anchors { rows[voice][voice] += 2.0 * weight }
+  for Anchor { voice, weight, .. } in @terms.anchors { rows[voice][voice] += 2.0 * weight }
   for voice in 0..@fixed.size { rows[voice][voice] += 2.0 * tie_break }
 
   rows

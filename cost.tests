@@ -5,17 +5,13 @@ pub fn with_fixed(cost: Cost, fixed: [Cents?]) -> Cost { Cost { ..cost, fixed } 
 
 // A third and a fifth above voice 0, which holds a note at 5 cents.
 fn triad(scale: F64) -> Cost {
-  stretches = [
+  stretches: List<Stretch> = [
     Stretch { lower: 0, upper: 1, cents: -14.0, weight: 0.5 * scale },
     Stretch { lower: 0, upper: 2, cents: 2.0, weight: scale },
   ]
 
-  Cost.new(
-    [none, none, none],
-    stretches,
-    [Anchor { voice: 0, cents: 5.0, weight: 0.25 * scale }],
-    0.0,
-  )
+  hold = Anchor { voice: 0, cents: 5.0, weight: 0.25 * scale }
+  Cost.new([none, none, none], Terms { stretches, anchors: [hold] }, 0.0)
 }
 
 test "the cost adds up each squared miss by its weight, whatever the weights' scale" {
@@ -42,12 +38,14 @@ test "the curvature is how the gradient changes" {
 test "a hold counts as at most a million times the heaviest interval" {
   stretch = Stretch { lower: 0, upper: 1, cents: 0.0, weight: 2.0 }
   (weight, counted) = each((1e6, 5e5), (2e6, 1e6), (1e9, 1e6))
-  cost = Cost.new([none, none], [stretch], [Anchor { voice: 0, cents: 1.0, weight }], 0.0)
+  hold = Anchor { voice: 0, cents: 1.0, weight }
+  cost = Cost.new([none, none], Terms { stretches: [stretch], anchors: [hold] }, 0.0)
   expect is_near(cost.at([0.0, 0.0]), counted)
 }
 
 test "with no weight on anything, a voice is still drawn to the choir's level" {
-  cost = Cost.new([none], [], [Anchor { voice: 0, cents: 9.0, weight: 0.0 }], -4.0)
+  hold = Anchor { voice: 0, cents: 9.0, weight: 0.0 }
+  cost = Cost.new([none], Terms { stretches: [], anchors: [hold] }, -4.0)
   expect cost.gradient([-4.0]) == [0.0]
   expect cost.gradient([0.0])[0] > 0.0
 }
@@ -56,8 +54,10 @@ test "weights are too uneven if one is above 0 and under a millionth of the heav
   (weight, is_uneven) = each((0.0, false), (2.0, false), (1.9, true), (5e-324, true))
   heavy = Stretch { lower: 0, upper: 1, cents: 0.0, weight: 2e6 }
   hold = Anchor { voice: 0, cents: 0.0, weight }
-  expect are_too_uneven([heavy, Stretch { ..heavy, weight }], []) == is_uneven
-  expect are_too_uneven([heavy], [hold]) == is_uneven
-  expect not are_too_uneven([], [hold])
-    and not are_too_uneven([heavy], [Anchor { ..hold, weight: 1e300 }])
+  light = Stretch { ..heavy, weight }
+  firm_hold = Anchor { ..hold, weight: 1e300 }
+  expect are_too_uneven(Terms { stretches: [heavy, light], anchors: [] }) == is_uneven
+  expect are_too_uneven(Terms { stretches: [heavy], anchors: [hold] }) == is_uneven
+  expect not are_too_uneven(Terms { stretches: [], anchors: [hold] })
+  expect not are_too_uneven(Terms { stretches: [heavy], anchors: [firm_hold] })
 }

@@ -3,11 +3,11 @@
 // A tuning is one list of numbers. Each chord has a place in it for each of its offsets, and then
 // one for their total.
 
-import ./cost { Anchor, Stretch }
+import ./intervals { Cents, Weight }
 import ./scale { Scale }
 import ./score { Tie }
 import ./skyline { Skyline }
-import ./intervals { Cents, Weight }
+import ./terms { Anchor, Stretch, Terms }
 import ./wide { Wide }
 
 // What's asked of one chord. `fixed` has an entry for each of its voices. Its stretches and ties go
@@ -31,48 +31,65 @@ pub spec fn are_well_formed(demands: [Demand]) -> Bool {
 // A chord's offsets are at the places `first..total`, and their total is at `total`.
 pub data Span { first: Size, total: Size }
 
-// A held note is a stretch of 0 cents between its places in two chords, or an anchor if it's held
-// from a chord that's already tuned. `tie_breaks` has the weight that draws each place to `home`,
-// which is none for a total. A total is never `fixed`.
+// A total is never `fixed`. `home` is the offset that each voice takes if nothing else decides it.
 pub type PhraseCost {
   pub readonly places: Size,
   pub readonly spans: List<Span>,
   pub readonly fixed: List<Cents?>,
-  stretches: List<Stretch>,
-  anchors: List<Anchor> = [],
-  tie_breaks: List<F64>,
-  home: F64 = 0.0,
+  terms: Terms,
+  home: F64,
 }
-  claim @tie_breaks.size == @places and @fixed.size == @places
+  claim @fixed.size == @places and @terms.are_among(@places)
   claim every span in @spans { span.first <= span.total < @places }
-  claim every stretch in @stretches { stretch.lower < @places and stretch.upper < @places }
-  claim every anchor in @anchors { anchor.voice < @places }
 
 // Every voice is drawn home by this weight, which settles what nothing else does. It pulls on all
 // of a phrase's notes at once, and mustn't bend a thousand chords that are joined by the lightest
 // holds. So it's far lighter than one chord's, and only wide floats can keep it.
 const tie_break = 1e-19
 
-pub fn PhraseCost.new(demands: [Demand], hold_weight: Weight) -> PhraseCost {
+const equal_temperament = 0.0
+
+// Brings the weights into range, all together.
+fn PhraseCost.new(
+  take spans: List<Span>,
+  take fixed: List<Cents?>,
+  take terms: Terms,
+  home: F64,
+) -> PhraseCost {
+  proved require terms.are_among(fixed.size)
+  proved require every span in spans { span.first <= span.total < fixed.size }
+
+  scale = Scale(terms.weights())
+  scaled = terms.reweighed(weight => scale.count(weight))
+  PhraseCost { places: fixed.size, spans, fixed, terms: scaled, home }
+}
+
+pub fn PhraseCost.of_chord(fixed: [Cents?], take terms: Terms, home: F64) -> PhraseCost {
+  proved require terms.are_among(fixed.size)
+  claim result.spans == [Span { first: 0, total: fixed.size }]
+  claim never panics
+
+  PhraseCost([Span { first: 0, total: fixed.size }], fixed + [none], terms, home)
+}
+
+pub fn PhraseCost.of_phrase(demands: [Demand], hold_weight: Weight) -> PhraseCost {
   proved require are_well_formed(demands)
   claim result.spans.size == demands.size
   claim every at, span in result.spans { span.total - span.first == demands[at].voices() }
 
-  var spans = List<Span>(), fixed = List<Cents?>(), tie_breaks = List<F64>()
+  var spans = List<Span>(), fixed = List<Cents?>()
   var stretches = List<Stretch>(), holds = List<Stretch>()
   for at, demand in demands {
     invariant spans.size == at and every i, span in spans {
-      span.total - span.first == demands[i].voices() and span.total < tie_breaks.size
+      span.total - span.first == demands[i].voices() and span.total < fixed.size
     }
 
-    invariant every stretch in stretches { max(stretch.lower, stretch.upper) < tie_breaks.size }
-    invariant every hold in holds { max(hold.lower, hold.upper) < tie_breaks.size }
+    invariant every stretch in stretches { max(stretch.lower, stretch.upper) < fixed.size }
+    invariant every hold in holds { max(hold.lower, hold.upper) < fixed.size }
 
-    first = tie_breaks.size
-    tie_breaks.grow_by(demand.voices(), tie_break)
-    spans.push(Span { first, total: tie_breaks.size })
-    tie_breaks.push(0.0)
+    first = fixed.size
     fixed.extend(demand.fixed)
+    spans.push(Span { first, total: fixed.size })
     fixed.push(none)
 
     for stretch in demand.stretches {
@@ -86,38 +103,8 @@ pub fn PhraseCost.new(demands: [Demand], hold_weight: Weight) -> PhraseCost {
     }
   }
 
-  wanted = (stretches + holds).filter(stretch => stretch.weight > 0.0)
-  scale = Scale(wanted.map(stretch => stretch.weight))
-  scaled = wanted.map(stretch => Stretch { ..stretch, weight: scale.count(stretch.weight) })
-  PhraseCost { places: tie_breaks.size, spans, fixed, stretches: scaled, tie_breaks }
-}
-
-// Makes a phrase of just one chord, which costs what it does in cost.stet. That's for weights that
-// are too uneven for plain floats.
-pub fn PhraseCost.of_chord(
-  fixed: [Cents?],
-  stretches: [Stretch],
-  holds: [Anchor],
-  home: F64,
-) -> PhraseCost {
-  proved require every stretch in stretches { max(stretch.lower, stretch.upper) < fixed.size }
-  proved require every hold in holds { hold.voice < fixed.size }
-  claim result.spans == [Span { first: 0, total: fixed.size }]
-  claim never panics
-
-  wanted = stretches.filter(stretch => stretch.weight > 0.0)
-  kept = holds.filter(hold => hold.weight > 0.0)
-  scale = Scale(wanted.map(stretch => stretch.weight) + kept.map(hold => hold.weight))
-  tie_breaks = List.filled(fixed.size, tie_break) + [0.0]
-  PhraseCost {
-    places: tie_breaks.size,
-    spans: [Span { first: 0, total: fixed.size }],
-    fixed: fixed + [none],
-    stretches: wanted.map(stretch => Stretch { ..stretch, weight: scale.count(stretch.weight) }),
-    anchors: kept.map(hold => Anchor { ..hold, weight: scale.count(hold.weight) }),
-    tie_breaks,
-    home,
-  }
+  stretches.append(holds)
+  PhraseCost(spans, fixed, Terms { stretches, anchors: [] }, equal_temperament)
 }
 
 // Returns half of how fast the cost falls as each voice goes sharp. A total's place has 0.
@@ -126,12 +113,13 @@ pub fn PhraseCost.downhill(self, cents: [F64]) -> List<Wide> {
   claim result.size == @places
   claim never panics
 
-  var pulls = List.filled_by(@places, place => Wide(@tie_breaks[place] * (@home - cents[place])))
-  for Anchor { voice, cents: held, weight } in @anchors {
+  var pulls = cents.map(offset => Wide(tie_break * (@home - offset)))
+  for span in @spans { pulls[span.total] = Wide(0.0) }
+  for Anchor { voice, cents: held, weight } in @terms.anchors {
     pulls[voice] = pulls[voice].plus(Wide(held).minus(Wide(cents[voice])).times(Wide(weight)))
   }
 
-  for Stretch { lower, upper, cents: wanted, weight } in @stretches {
+  for Stretch { lower, upper, cents: wanted, weight } in @terms.stretches {
     pull = Wide(cents[upper]).minus(Wide(cents[lower])).minus(Wide(wanted)).times(Wide(weight))
     pulls[lower] = pulls[lower].plus(pull)
     pulls[upper] = pulls[upper].minus(pull)
@@ -146,16 +134,18 @@ pub fn PhraseCost.curvature(self) -> Skyline {
   claim never panics
 
   var matrix = Skyline(@places)
-  for Stretch { lower, upper, weight, .. } in @stretches {
+  for Stretch { lower, upper, weight, .. } in @terms.stretches {
     matrix.add(lower, lower, weight)
     matrix.add(upper, upper, weight)
     matrix.add(lower, upper, -weight)
   }
 
-  for Anchor { voice, weight, .. } in @anchors { matrix.add(voice, voice, weight) }
-  for place, weight in @tie_breaks { matrix.add(place, place, weight) }
+  for Anchor { voice, weight, .. } in @terms.anchors { matrix.add(voice, voice, weight) }
   for span in @spans {
-    for voice in span.first..span.total { matrix.add(span.total, voice, 1.0) }
+    for voice in span.first..span.total {
+      matrix.add(voice, voice, tie_break)
+      matrix.add(span.total, voice, 1.0)
+    }
   }
 
   matrix

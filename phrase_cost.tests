@@ -11,7 +11,7 @@ fn two_duets(third: Weight, fifth: Weight, hold: Weight) -> PhraseCost {
     Demand { fixed: [none, none], stretches: [second], ties: [Tie { note: 0, from: 1 }] },
   ]
 
-  PhraseCost(demands, hold)
+  PhraseCost.of_phrase(demands, hold)
 }
 
 test "each chord has places for its offsets, and then one for their total" {

@@ -1,9 +1,9 @@
 import random
 import ./chord_search { random_fixed }
-import ./cost { Anchor, Stretch }
 import ./intervals { Cents, Weight }
 import ./phrase_cost { Demand }
 import ./score { Tie }
+import ./terms { Anchor, Stretch, Terms }
 
 fn are_near(found: [List<F64>], expected: [F64]) -> Bool {
   offsets = found.flat_map(chord => chord)
@@ -21,7 +21,7 @@ fn third_then_solo(hold_weight: Weight, fixed: [Cents?; 3] = [none, none, none])
     Demand { fixed: fixed[2..], stretches: [], ties: [Tie { note: 0, from: 1 }] },
   ]
 
-  PhraseCost(demands, hold_weight)
+  PhraseCost.of_phrase(demands, hold_weight)
 }
 
 test "with room to spare, every wish is met, as near to equal temperament as can be" {
@@ -97,7 +97,7 @@ fn random_cost(
     demands.push(Demand { fixed: fix(voices), stretches, ties })
   }
 
-  PhraseCost(demands, weights[rng.below(6)])
+  PhraseCost.of_phrase(demands, weights[rng.below(6)])
 }
 
 // Every allowed direction is a mix of raising one free voice, lowering one, and doing both at once
@@ -167,7 +167,7 @@ test "a long phrase is tuned as cheaply as it can be, where the limits press on 
 test "one chord is tuned around its holds, or else its home" {
   third = Stretch { lower: 0, upper: 1, cents: -14.0, weight: 1.0 }
   hold = Anchor { voice: 0, cents: -6.0, weight: 3.0 }
-  cost = PhraseCost.of_chord([none, none, none], [third], [hold], 2.0)
+  cost = PhraseCost.of_chord([none, none, none], Terms { stretches: [third], anchors: [hold] }, 2.0)
   steps = any_steps()
   expect are_near(cheapest_phrase(cost, 50.0, 50.0, steps), [-6.0, -20.0, 2.0])
   expect are_near(cheapest_phrase(cost, 16.0, 50.0, steps), [-5.0, -16.0, 2.0])

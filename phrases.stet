@@ -79,6 +79,6 @@ fn search(phrase: [Demand], limits: Limits, hold_weight: Weight) -> List<List<F6
   claim terminates
 
   reach = limits.reach()
-  cost = PhraseCost(phrase, hold_weight)
+  cost = PhraseCost.of_phrase(phrase, hold_weight)
   phrase_search.cheapest_phrase(cost, F64(reach.max_offset), F64(reach.max_drift))
 }

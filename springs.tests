@@ -1,10 +1,10 @@
-import ./cost { Stretch }
 import ./phrase_cost { Demand }
+import ./terms { Stretch }
 
 // Two voices are joined by a weight of 1. The third place is their total.
 fn moves_near(stiffness: [F64; 3], pulls: [F64; 3], expected: [F64; 3]) -> Bool {
   unison = Stretch { lower: 0, upper: 1, cents: 0.0, weight: 1.0 }
-  cost = PhraseCost([Demand { fixed: [none, none], stretches: [unison], ties: [] }], 0.0)
+  cost = PhraseCost.of_phrase([Demand { fixed: [none, none], stretches: [unison], ties: [] }], 0.0)
   springs = Springs(cost, cost.curvature(), copy stiffness[..])
   moves = springs.moves(cost, pulls.map(pull => Wide(pull)))
   every place, move in moves { (move - expected[place]).abs() < 1e-9 }

@@ -3,13 +3,14 @@
 part proofs/tuning
 
 import ./chord_search
-import ./cost { Anchor, Cost, Stretch, are_too_uneven }
+import ./cost { Cost, are_too_uneven }
 import ./intervals { Cents, Weight }
 import ./limits { Limit, Limits, are_within_reach, drift_of, keep_fixed }
 import ./phrase_cost { PhraseCost }
 import ./phrase_search
 import ./score { Chord, Interval, intervals_in, is_struck_afresh }
 import ./slides { Slide, lists_slides }
+import ./terms { Anchor, Stretch, Terms }
 
 // `offsets` has each note's distance from equal temperament, in the order of the chord's notes.
 // `drift` is their mean. Sharp is positive. `given_up` has the intervals that were wanted pure and
@@ -168,12 +169,12 @@ pub fn tune(
 
   reach = limits.reach()
   (level, max_offset, max_drift) = (F64(drift), F64(reach.max_offset), F64(reach.max_drift))
-  stretches = wishes.map(wish => wish.stretch())
-  proposed = if are_too_uneven(stretches, holds) {
-    cost = PhraseCost.of_chord(fixed, stretches, holds, level)
+  terms = Terms { stretches: wishes.map(wish => wish.stretch()), anchors: holds }
+  proposed = if are_too_uneven(terms) {
+    cost = PhraseCost.of_chord(fixed, terms, level)
     phrase_search.cheapest_phrase(cost, max_offset, max_drift)[0]
   } else {
-    chord_search.cheapest_chord(Cost(fixed, stretches, holds, level), level, max_offset, max_drift)
+    chord_search.cheapest_chord(Cost(fixed, terms, level), level, max_offset, max_drift)
   }
 
   settle(proposed, fixed, wishes, drift, limits, tolerance)
