@@ -2,8 +2,8 @@
 
 import ./intervals { Weight }
 import ./limits { Limits }
-import ./phrase_cost { Demand, PhraseCost, are_well_formed }
-import ./phrase_search
+import ./phrase_cost { Demand, are_well_formed }
+import ./searches { search_phrase }
 
 // Whether the chords `first..end` are a phrase. A rest counts as one with no notes, since it holds
 // nothing and nothing can be held from it.
@@ -27,8 +27,8 @@ spec fn are_found_alone(
   opaque
   0 <= first <= end <= demands.size
     and are_well_formed(demands[first..end])
-    and search(demands[first..end], limits, hold_weight) returns _
-    and identical(offsets, search(demands[first..end], limits, hold_weight)[..])
+    and search_phrase(demands[first..end], limits, hold_weight) returns _
+    and identical(offsets, search_phrase(demands[first..end], limits, hold_weight)[..])
 }
 
 // Returns unrounded offsets for each chord.
@@ -65,20 +65,8 @@ pub fn propose(demands: [Demand], limits: Limits, hold_weight: Weight) -> List<L
 
     goes_on = last + 1 < demands.size and not demands[last + 1].ties.is_empty()
     if goes_on { continue }
-    proposals.append(search(demands[proposals.size..last + 1], limits, hold_weight))
+    proposals.append(search_phrase(demands[proposals.size..last + 1], limits, hold_weight))
   }
 
   proposals
-}
-
-fn search(phrase: [Demand], limits: Limits, hold_weight: Weight) -> List<List<F64>> {
-  proved require are_well_formed(phrase)
-  claim result.size == phrase.size
-  claim every at, offsets in result { offsets.size == phrase[at].voices() }
-  claim never panics
-  claim terminates
-
-  reach = limits.reach()
-  cost = PhraseCost.of_phrase(phrase, hold_weight)
-  phrase_search.cheapest_phrase(cost, F64(reach.max_offset), F64(reach.max_drift))
 }

@@ -2,13 +2,10 @@
 
 part proofs/tuning
 
-import ./chord_search
-import ./cost { Cost, are_too_uneven }
 import ./intervals { Cents, Weight }
 import ./limits { Limit, Limits, are_within_reach, drift_of, keep_fixed }
-import ./phrase_cost { PhraseCost }
-import ./phrase_search
 import ./score { Chord, Interval, intervals_in, is_struck_afresh }
+import ./searches { search_chord }
 import ./slides { Slide, lists_slides }
 import ./terms { Anchor, Stretch, Terms }
 
@@ -165,19 +162,8 @@ pub fn tune(
 
   claim never panics except [limits.nearest]
 
-  if fixed.is_empty() { return settle([], fixed, wishes, drift, limits, tolerance) }
-
-  reach = limits.reach()
-  (level, max_offset, max_drift) = (F64(drift), F64(reach.max_offset), F64(reach.max_drift))
   terms = Terms { stretches: wishes.map(wish => wish.stretch()), anchors: holds }
-  proposed = if are_too_uneven(terms) {
-    cost = PhraseCost.of_chord(fixed, terms, level)
-    phrase_search.cheapest_phrase(cost, max_offset, max_drift)[0]
-  } else {
-    chord_search.cheapest_chord(Cost(fixed, terms, level), level, max_offset, max_drift)
-  }
-
-  settle(proposed, fixed, wishes, drift, limits, tolerance)
+  settle(search_chord(fixed, terms, drift, limits), fixed, wishes, drift, limits, tolerance)
 }
 
 // Rounds the offsets that a search proposes, and says what they give up. `drift` is where the choir
