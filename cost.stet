@@ -15,17 +15,18 @@ const tie_break = 1e-10
 // The tie-break's pull on a weight of at least this is lost in rounding.
 const firm = 1e-2
 
-// The heaviest interval counts as 1. Plain floats can't balance weights against each other, or
-// against the tie-break, beyond this range. Within one chord, a hold at its top all but never
-// slides.
-const lightest = 1e-6
-const heaviest = 1e6
+// The heaviest interval counts as 1. Plain floats can't balance a weight below this against that,
+// or against the tie-break.
+const min_ratio = 1e-6
+
+// Nor can they balance a hold above this. Within one chord, it already all but never slides.
+const max_hold_ratio = 1e6
 
 // Whether some weight is too light to be balanced against the heaviest interval in plain floats.
 pub fn are_too_uneven(terms: Terms) -> Bool {
   unit = heaviest_of(terms.stretches) else return false
-  terms.stretches.any(stretch => stretch.weight > 0.0 and stretch.weight / unit < lightest)
-    or terms.anchors.any(hold => hold.weight > 0.0 and hold.weight / unit < lightest)
+  terms.stretches.any(stretch => stretch.weight > 0.0 and stretch.weight / unit < min_ratio)
+    or terms.anchors.any(hold => hold.weight > 0.0 and hold.weight / unit < min_ratio)
 }
 
 fn heaviest_of(stretches: [Stretch]) -> Weight? {
@@ -33,24 +34,24 @@ fn heaviest_of(stretches: [Stretch]) -> Weight? {
   if weight > 0.0 { weight } else { none }
 }
 
-// Every voice's home is at `level`. The weights mustn't be too uneven.
+// Every voice's home is at `level`.
 pub fn Cost.new(fixed: [Cents?], take terms: Terms, level: F64) -> Cost {
-  proved require terms.are_among(fixed.size)
+  proved require terms.are_among(fixed.size) and not are_too_uneven(terms)
   claim result.fixed == fixed
   claim never panics
 
-  unit = heaviest_of(terms.stretches) else 1.0
+  unit = heaviest_of(terms.stretches)
   Cost {
     fixed,
-    terms: terms.reweighed(weight => counted(weight, unit)),
+    terms: terms.reweighed(weight => relative_weight(weight, unit)),
     homes: List.filled(fixed.size, level),
   }
 }
 
-fn counted(weight: Weight, unit: Weight) -> Weight {
-  proved require unit > 0.0
-
-  (weight / unit).clamp(lightest, heaviest)
+fn relative_weight(weight: Weight, heaviest_interval: Weight?) -> Weight {
+  // A chord with no weighted interval has only holds, whose weight may be of any size at all.
+  unit = heaviest_interval else return weight.clamp(min_ratio, max_hold_ratio)
+  min(weight / unit, max_hold_ratio)
 }
 
 // Whether some weight is so light that the tie-break could pull a voice away from what it asks.

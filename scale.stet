@@ -7,13 +7,13 @@ import ./intervals { Weight }
 
 // Wide floats can't balance weights against each other, or against the tie-break, beyond this
 // range.
-const lightest = 1e-6
-const heaviest = 1e6
+const min_count = 1e-6
+const max_count = 1e6
 const widest_span = 1e12
 
 // The weights from `bottom` up to the next tier keep their ratios.
 type Tier { bottom: Weight, counts_as: Count } where bottom > 0.0
-type Count = F64 where lightest <= it <= heaviest
+type Count = F64 where min_count <= it <= max_count
 
 pub type Scale { lowest: Tier, higher: List<Tier> }
 
@@ -25,7 +25,7 @@ pub fn Scale.new(weights: [Weight]) -> Scale {
   bottom = weights.min() else 1.0
   span = (weights.max() else 1.0) / bottom
   if span <= widest_span {
-    return Scale { lowest: Tier { bottom, counts_as: counted(1.0 / span.sqrt()) }, higher: [] }
+    return Scale { lowest: Tier { bottom, counts_as: as_count(1.0 / span.sqrt()) }, higher: [] }
   }
 
   var rising = weights.sorted()
@@ -38,13 +38,13 @@ pub fn Scale.new(weights: [Weight]) -> Scale {
   }
 
   widest = widest_gap(gaps)
-  var higher = List<Tier>(), counts_as: Count = lightest
+  var higher = List<Tier>(), counts_as: Count = min_count
   for i, gap in gaps {
-    counts_as = counted(counts_as * if gap > widest { widest } else { gap })
+    counts_as = as_count(counts_as * if gap > widest { widest } else { gap })
     higher.push(Tier { bottom: rising[i + 1], counts_as })
   }
 
-  Scale { lowest: Tier { bottom, counts_as: lightest }, higher }
+  Scale { lowest: Tier { bottom, counts_as: min_count }, higher }
 }
 
 // Returns what one of the weights counts as.
@@ -52,11 +52,11 @@ pub fn Scale.count(self, weight: Weight) -> Weight {
   claim never panics
 
   tier = @higher[..@higher.partition_point(next => next.bottom <= weight)].last() else @lowest
-  counted(weight / tier.bottom * tier.counts_as)
+  as_count(weight / tier.bottom * tier.counts_as)
 }
 
 // Rounding can leave a count just outside the range.
-inline fn counted(rough: F64) -> Count { rough.clamp(lightest, heaviest) }
+inline fn as_count(rough: F64) -> Count { rough.clamp(min_count, max_count) }
 
 // Returns the ratio that the widest gaps have to be narrowed to. From the narrowest up, each gap is
 // kept if it needs no more than an equal share of the span that's left.
