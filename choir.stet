@@ -10,10 +10,9 @@ import ./intervals
 import ./limits as bounds
 import ./phrase_cost { Demand, are_well_formed }
 import ./phrases
-import ./score { Tie }
-import ./slides { slides_of }
-import ./terms { Anchor }
-import ./tuning { Wish, report_slides, rests_keep_drift, settle, tune }
+import ./score
+import ./slides
+import ./tuning { LeadIn, Wish, report_slides, rests_keep_drift, settle, tune }
 
 pub type Cents = intervals.Cents
 pub type IntervalClass = intervals.IntervalClass
@@ -77,21 +76,10 @@ pub fn plan(
 
   var tunings = List<Tuning>()
   for at, chord in progression {
-    invariant every tuned in tunings { bounds.are_within_reach(tuned.offsets) }
-
     wishes = wishes_in(progression, at, weigh)
-    ties = score.ties_in(progression, at)
-    before: [Cents] = if at == 0 { [] } else { tunings[at - 1].offsets }
-    holds = anchors(ties, before, hold_weight)
-    drift = starting_drift(chord, ties, tunings)
-    var tuned = tune(chord.fixed_offsets(), wishes, holds, drift, limits, tolerance)
-    tuned.slides = slides_of(ties, before, tuned.offsets, tolerance)
+    lead_in = LeadIn(progression, tunings, hold_weight)
+    tuned = tune(chord.fixed_offsets(), wishes, lead_in, limits, tolerance)
     prove tuned.reports_losses(progression, at, weigh, tolerance)
-    proof slides.ties_give_slides(
-      tuned.slides, ties, progression, at, before, tuned.offsets, tolerance,
-    )
-    prove if score.is_struck_afresh(chord) { holds.is_empty() and drift == 0 }
-    prove if score.is_struck_afresh(chord) { tuned.slides.is_empty() }
     prove tuned.ignores_the_past(progression, at, limits, weigh, tolerance)
     tunings.push(tuned)
   }
@@ -138,16 +126,8 @@ pub fn plan_ahead(
 
   var tunings = List<Tuning>()
   for at, chord in progression {
-    invariant every tuned in tunings { bounds.are_within_reach(tuned.offsets) }
-
-    ties = score.ties_in(progression, at)
-    before: [Cents] = if at == 0 { [] } else { tunings[at - 1].offsets }
-    drift = starting_drift(chord, ties, tunings)
-    var tuned = settle(proposals[at], chord.fixed_offsets(), wishes[at], drift, limits, tolerance)
-    tuned.slides = slides_of(ties, before, tuned.offsets, tolerance)
-    proof slides.ties_give_slides(
-      tuned.slides, ties, progression, at, before, tuned.offsets, tolerance,
-    )
+    lead_in = LeadIn(progression, tunings, hold_weight)
+    tuned = settle(proposals[at], chord.fixed_offsets(), wishes[at], lead_in, limits, tolerance)
     prove tuned.reports_losses(progression, at, weigh, tolerance)
     tunings.push(tuned)
   }
@@ -176,6 +156,7 @@ fn wishes_in(
 ) -> List<Wish> {
   require at < progression.size
   claim every wish in result { wish.interval.is_among(progression[at].notes) }
+  claim result.all_distinct(wish => wish.interval)
 
   score.intervals_in(progression, at)
     .map(interval => Wish { interval, weight: weigh(progression, interval) })
@@ -196,24 +177,4 @@ fn demands_of(progression: [Chord], wishes: [List<Wish>]) -> List<Demand> {
     stretches: wishes[at].map(wish => wish.stretch()),
     ties: score.ties_in(progression, at),
   })
-}
-
-// With nothing held, the choir returns to pitch. A rest only passes the drift on.
-fn starting_drift(chord: Chord, ties: [Tie], earlier: [Tuning]) -> Cents {
-  returns_to_pitch = ties.is_empty() and not chord.notes.is_empty()
-  if returns_to_pitch { 0 } else { earlier.last()?.drift else 0 }
-}
-
-// Anchors each held note to the offset that it had in the chord before.
-fn anchors(ties: [Tie], before: [Cents], weight: Weight) -> List<Anchor> {
-  proved require every tie in ties { tie.from < before.size }
-  claim result.size == ties.size and every i, hold in result {
-    hold.voice == ties[i].note
-      and hold.weight == weight
-      and identical(hold.cents, F64(before[ties[i].from]))
-  }
-
-  claim never panics
-
-  ties.map(tie => Anchor { voice: tie.note, cents: F64(before[tie.from]), weight })
 }

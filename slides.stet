@@ -1,10 +1,8 @@
 // Finds the held notes that a plan moves.
 
-part proofs/slides
-
 import ./intervals { Cents }
 import ./limits { Limit, are_within_reach }
-import ./score { Chord, Tie, lists_ties }
+import ./score { Chord, Tie }
 
 // `note` is a held note's position in its chord. `cents` is how much sharper it's sung than in the
 // chord before, and is negative if it goes flat.

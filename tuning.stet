@@ -4,9 +4,9 @@ part proofs/tuning
 
 import ./intervals { Cents, Weight }
 import ./limits { Limit, Limits, are_within_reach, drift_of, keep_fixed }
-import ./score { Chord, Interval, intervals_in, is_struck_afresh }
+import ./score { Chord, Interval, Tie, intervals_in, is_singable, is_struck_afresh, ties_in }
 import ./searches { search_chord }
-import ./slides { Slide, lists_slides }
+import ./slides { Slide, follow_ties, lists_slides, slides_of }
 import ./terms { Anchor, Stretch, Terms }
 
 // `offsets` has each note's distance from equal temperament, in the order of the chord's notes.
@@ -24,6 +24,47 @@ pub data Compromise { interval: Interval, error: Cents }
 
 // An interval that the caller wants pure.
 pub data Wish { interval: Interval, weight: Weight }
+
+// What a chord takes over from the one before it. `ties` has its held notes, and `before` has that
+// chord's offsets. `drift` is where the choir starts, and where it stays if nothing moves it.
+pub data LeadIn { ties: List<Tie>, hold_weight: Weight, before: [Cents], drift: Cents }
+
+// Returns what leads into the next chord, once those before it are tuned.
+pub fn LeadIn.new(progression: [Chord], earlier: [Tuning], hold_weight: Weight) -> LeadIn {
+  proved require is_singable(progression) and earlier.size < progression.size
+  proved require every i, tuned in earlier {
+    tuned.offsets.size == progression[i].notes.size and are_within_reach(tuned.offsets)
+  }
+
+  spec chord = progression[earlier.size]
+  claim result.suits(chord.notes.size)
+  claim if is_struck_afresh(chord) { identical(result, LeadIn.afresh()) }
+
+  // Slides that follow these ties are just those of the chord's held notes.
+  claim every tuned: Tuning {
+    every tolerance: Limit {
+      if tuned.offsets.size == chord.notes.size and tuned.slides_from(result, tolerance) {
+        before: [Cents] = if earlier.is_empty() { [] } else { earlier[earlier.size - 1].offsets }
+        lists_slides(tuned.slides, progression, earlier.size, before, tuned.offsets, tolerance)
+      }
+    }
+  }
+
+  at = earlier.size
+  ties = ties_in(progression, at)
+
+  // With nothing held, the choir returns to pitch. A rest only passes the drift on.
+  returns_to_pitch = ties.is_empty() and not progression[at].notes.is_empty()
+  if at == 0 or returns_to_pitch { return LeadIn.afresh() }
+  LeadIn { ties, hold_weight, before: earlier[at - 1].offsets, drift: earlier[at - 1].drift }
+}
+
+fn LeadIn.afresh() -> LeadIn { LeadIn { ties: [], hold_weight: 0.0, before: [], drift: 0 } }
+
+// Whether each tie joins one of the offsets before to one of this many voices.
+spec fn LeadIn.suits(self, voices: Int) -> Bool {
+  are_within_reach(@before) and every tie in @ties { tie.from < @before.size and tie.note < voices }
+}
 
 // Whether a tuning has an offset for each voice, keeps to the limits and reports its real drift.
 pub spec fn Tuning.is_sound(self, voices: Int, limits: Limits) -> Bool {
@@ -85,6 +126,12 @@ pub spec fn Tuning.reports_losses(
     )
 }
 
+// The same, where an interval is wanted if it's wished for with any weight.
+spec fn Tuning.accounts_for(self, wishes: [Wish], tolerance: Limit) -> Bool {
+  opaque
+  lists_losses(@given_up, @offsets, interval => is_wished(wishes, interval), tolerance)
+}
+
 spec fn is_wished(wishes: [Wish], interval: Interval) -> Bool {
   any wish in wishes { wish.interval == interval and wish.weight > 0.0 }
 }
@@ -106,6 +153,12 @@ pub spec fn report_slides(tunings: [Tuning], progression: [Chord], tolerance: Li
   }
 }
 
+// The same for one chord, given its held notes.
+spec fn Tuning.slides_from(self, lead_in: LeadIn, tolerance: Limit) -> Bool {
+  opaque
+  follow_ties(@slides, lead_in.ties, lead_in.before, @offsets, tolerance)
+}
+
 // Whether the chord at index `at`, if it's struck afresh, is tuned from its own wishes and fixed
 // notes alone.
 // `returns _` says that a call doesn't panic, which `tuned_alike` needs to know.
@@ -125,19 +178,17 @@ pub spec fn Tuning.ignores_the_past(
         fixed = progression[at].fixed_offsets()
         wishes = intervals_in(progression, at)
           .map(interval => Wish { interval, weight: weigh(progression, interval) })
-        tune(fixed, wishes, [], 0, limits, tolerance) returns _
-          and self == tune(fixed, wishes, [], 0, limits, tolerance)
+        tune(fixed, wishes, LeadIn.afresh(), limits, tolerance) returns _
+          and self == tune(fixed, wishes, LeadIn.afresh(), limits, tolerance)
       }
     }
 }
 
-// `fixed` has each voice's fixed offset, if it has one. `drift` is where the choir starts this
-// chord, and where it stays if nothing moves it.
+// Tunes a chord without looking ahead. `fixed` has each voice's fixed offset, if it has one.
 pub fn tune(
   fixed: [Cents?],
   wishes: [Wish],
-  holds: [Anchor],
-  drift: Cents,
+  lead_in: LeadIn,
   limits: Limits,
   tolerance: Limit,
 ) -> Tuning {
@@ -146,33 +197,47 @@ pub fn tune(
     wish.interval.lower < fixed.size and wish.interval.upper < fixed.size
   }
 
-  proved require every hold in holds { hold.voice < fixed.size }
-  claim if drift.units.abs() <= limits.max_drift.units { result.is_sound(fixed.size, limits) }
-  claim keep_fixed(result.offsets, fixed)
-  claim if fixed.is_empty() { result.drift == drift }
-  claim are_within_reach(result.offsets) and result.slides.is_empty()
-  claim if wishes.all_distinct(wish => wish.interval) {
-    lists_losses(
-      result.given_up,
-      result.offsets,
-      interval => is_wished(wishes, interval),
-      tolerance,
-    )
+  proved require lead_in.suits(fixed.size)
+  claim if lead_in.drift.units.abs() <= limits.max_drift.units {
+    result.is_sound(fixed.size, limits)
   }
 
+  claim keep_fixed(result.offsets, fixed)
+  claim if fixed.is_empty() { result.drift == lead_in.drift }
+  claim are_within_reach(result.offsets)
+  claim result.slides_from(lead_in, tolerance)
+  claim if wishes.all_distinct(wish => wish.interval) { result.accounts_for(wishes, tolerance) }
   claim never panics except [limits.nearest]
 
-  terms = Terms { stretches: wishes.map(wish => wish.stretch()), anchors: holds }
-  settle(search_chord(fixed, terms, drift, limits), fixed, wishes, drift, limits, tolerance)
+  terms = Terms {
+    stretches: wishes.map(wish => wish.stretch()),
+    anchors: anchors(lead_in.ties, lead_in.before, lead_in.hold_weight),
+  }
+
+  proposed = search_chord(fixed, terms, lead_in.drift, limits)
+  settle(proposed, fixed, wishes, lead_in, limits, tolerance)
 }
 
-// Rounds the offsets that a search proposes, and says what they give up. `drift` is where the choir
-// starts this chord.
+// Anchors each held note to the offset that it had in the chord before.
+fn anchors(ties: [Tie], before: [Cents], weight: Weight) -> List<Anchor> {
+  proved require every tie in ties { tie.from < before.size }
+  claim result.size == ties.size and every i, hold in result {
+    hold.voice == ties[i].note
+      and hold.weight == weight
+      and identical(hold.cents, F64(before[ties[i].from]))
+  }
+
+  claim never panics
+
+  ties.map(tie => Anchor { voice: tie.note, cents: F64(before[tie.from]), weight })
+}
+
+// Rounds the offsets that a search proposes, and says what they give up and which held notes slide.
 pub fn settle(
   proposed: [F64],
   fixed: [Cents?],
   wishes: [Wish],
-  drift: Cents,
+  lead_in: LeadIn,
   limits: Limits,
   tolerance: Limit,
 ) -> Tuning {
@@ -181,28 +246,28 @@ pub fn settle(
     wish.interval.lower < proposed.size and wish.interval.upper < proposed.size
   }
 
-  claim if drift.units.abs() <= limits.max_drift.units { result.is_sound(proposed.size, limits) }
-  claim keep_fixed(result.offsets, fixed)
-  claim if proposed.is_empty() { result.drift == drift }
-  claim are_within_reach(result.offsets) and result.slides.is_empty()
-  claim if wishes.all_distinct(wish => wish.interval) {
-    lists_losses(
-      result.given_up,
-      result.offsets,
-      interval => is_wished(wishes, interval),
-      tolerance,
-    )
+  proved require lead_in.suits(proposed.size)
+  claim if lead_in.drift.units.abs() <= limits.max_drift.units {
+    result.is_sound(proposed.size, limits)
   }
 
+  claim keep_fixed(result.offsets, fixed)
+  claim if proposed.is_empty() { result.drift == lead_in.drift }
+  claim are_within_reach(result.offsets)
+  claim result.slides_from(lead_in, tolerance)
+  claim if wishes.all_distinct(wish => wish.interval) { result.accounts_for(wishes, tolerance) }
   claim never panics except [limits.nearest]
 
-  if proposed.is_empty() { return Tuning { offsets: [], drift, given_up: [] } }
+  if proposed.is_empty() {
+    return Tuning { offsets: [], drift: lead_in.drift, given_up: [] }
+  }
 
   offsets = limits.reach().round(proposed, fixed)
   Tuning {
     offsets,
-    drift: drift_of(offsets, drift),
+    drift: drift_of(offsets, lead_in.drift),
     given_up: compromises(wishes, offsets, tolerance),
+    slides: slides_of(lead_in.ties, lead_in.before, offsets, tolerance),
   }
 }
 

@@ -51,8 +51,8 @@ proof fn place_is_ignored(
       and wish.interval == Interval { ..later[i].interval, chord: 0 }
   }
 
-  claim if tune(fixed, later, [], 0, limits, tolerance) returns a {
-    if tune(fixed, opening, [], 0, limits, tolerance) returns b {
+  claim if tune(fixed, later, LeadIn.afresh(), limits, tolerance) returns a {
+    if tune(fixed, opening, LeadIn.afresh(), limits, tolerance) returns b {
       a.offsets == b.offsets and a.drift == b.drift
     }
   }
