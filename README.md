@@ -1,7 +1,19 @@
 # choir
-A Stet package that plans just intonation for an unaccompanied choir. Give it a chord progression, and it gives each voice in each chord an offset in cents from equal temperament. It balances pure thirds, fifths and sevenths against keeping held notes still, and never lets the choir drift further than you allow. It can plan chord by chord, or a whole phrase ahead, and can fix a note to a pitch pipe or an organ.
+This is a Stet package for choir directors and arranging tools. It works out how an unaccompanied choir can sing its chords purely, without sinking in pitch over a piece. You give it a chord progression, and it says how sharp or flat each voice should sing each note.
 
-Add it to a program with `stet add PATH/TO/THIS/FOLDER music/choir`.
+## Cents, commas and drift
+A piano is tuned in **equal temperament**, which divides the octave into twelve equal semitones. A **cent** is a hundredth of one of those semitones. A note's **offset** is how many cents it's sung above the piano's note, and is negative if it's sung below.
+
+An interval is **pure** when its two frequencies are in a simple ratio, such as 3:2 for a fifth or 5:4 for a major third. Singing that way is called just intonation. A pure fifth is about 2 cents wider than the piano's, and a pure major third is about 14 cents narrower.
+
+Pure intervals don't always add up. Suppose that a choir sings C, A minor, D minor, G and C, tunes every chord purely, and keeps each held note still. It ends about 21.5 cents flatter than it began. That gap is called a **comma**, and the choir loses another each time round.
+
+The choir's **drift** is how far it has moved from equal temperament as a whole, which is the mean of a chord's offsets. You set a bound on the drift, and a plan never passes it. Where that leaves no way to keep every interval pure and every held note still, the plan shares out the loss by how much each one matters, and tells you what it gave up.
+
+## Planning a progression
+Add the package to your program with `stet add PATH/TO/THIS/FOLDER music/choir`. If you don't have a program yet, `stet new app tool empty` makes one in the folder app.
+
+This example plans two chords, in which the altos hold their E. Pitches are MIDI numbers, so 60 is middle C. No voice may be more than 30 cents from the piano, and the choir may drift by 10. Save it as src/main.stet, and run `stet run`.
 
 ```stet
 import music/choir { Chord, Limits, Note }
@@ -33,10 +45,12 @@ fn main() {
 [3.91, 5.87, -9.78], drift 0.00, 0 given up
 [-11.74, 3.91, -9.78], drift -5.87, 0 given up
 ```
+Each line has the offsets of the bass, the tenor and the alto. Both chords are pure, and the altos stay 9.78 cents flat. To fit around them, the choir as a whole sinks by 5.87 cents.
+
 demo/main.stet is a longer example, in which the choir meets its bound. Build it with `stet build demo/main.stet -o tmp/demo`, and run tmp/demo.
 
 ## The calls
-`plan(progression, limits, weigh, hold_weight = 16.0, tolerance = 1)` tunes one chord at a time, and `plan_ahead` tunes each phrase as a whole. Both take the same arguments, with the same defaults:
+`plan(progression, limits, weigh, hold_weight = 16.0, tolerance = 1)` tunes one chord at a time, and `plan_ahead` tunes each phrase as a whole. A phrase is a run of chords that are joined by held notes. Both take the same arguments, with the same defaults:
 
 | Argument | What it is |
 |-|-|
@@ -67,10 +81,12 @@ They fail with an `InvalidNote`, which names the chord, the voice and one of the
 `interval_class(semitones)` reduces any interval, rising or falling, to a class from 0 to 11.
 
 ## Chord by chord, or ahead?
-`plan` is a choir that sings as it reads: it starts on pitch, sinks with each comma, and pays all at once when it meets the drift bound. `plan_ahead` is one that has rehearsed: it can start a phrase sharp, so that there's room to sink.
+Both planners look for the offsets within the limits that have the lowest **cost**. That adds up the square of each interval's error and of each held note's slide, each multiplied by its weight. `plan` does so for each chord in order, and `plan_ahead` for all of a phrase's chords together.
+
+`plan` is a choir that sings as it reads: it starts on pitch, centered on equal temperament, sinks with each comma, and pays all at once when it meets the drift bound. `plan_ahead` is one that has rehearsed: it can start a phrase sharp, so that there's room to sink.
 
 - Choose `plan_ahead` if you can give the choir its starting pitch for each phrase, or fix a note to the pitch that you have. No phrase costs more that way, apart from rounding. But its first chord may be off pitch, or give up an interval, for the sake of a later one, and changing one chord can retune the whole phrase.
-- Choose `plan` if each phrase has to start on the given pitch, or if the chords that are already planned mustn't change as you add more.
+- Choose `plan` if each phrase has to start on pitch, or if the chords that are already planned mustn't change as you add more.
 
 This is C, Am, Dm, G, C within 10 cents, in both ways:
 
@@ -199,20 +215,7 @@ tunings = choir.plan([c_major, a_minor], limits, (chords, interval) => {
 })
 ```
 
-With `plan`, chords are tuned in order. Each gets the offsets within the limits that have the lowest cost, which adds up each interval's squared error and each held note's squared slide, by their weights.
-
-Only the ratios between a chord's weights matter, and a huge one means "almost never give this up". Leaving out those of 0, **weights count as given if they span up to a trillion (1e12) to one,** the hold weight among them. If they span more, the widest gaps between one weight and the next are all narrowed to the same ratio, just enough to fit, and the other gaps stay as they are.
-
-So beside huge weights of one or two sizes, however large, the standard ones keep their ratios to one another, and a gap that's narrowed is still at least 250,000 to 1. With more sizes the gaps get narrower, and nothing is promised beyond that rule. With `plan`, a hold may count as only a million times its chord's heaviest interval, which is enough to keep it still.
-
-With `plan_ahead`, weights count across a phrase, so a chord that weighs more is kept purer at its neighbors' expense. They're brought into range in the same way, but for the whole phrase at once, and it's by those weights that its cost is lowest. So if a phrase's weights span more than a trillion to one, a chord may be balanced less finely than `plan` would balance it.
-
-## Speed
-`plan` takes about half a second for 100,000 chords of four voices, and under 2 seconds for 1,000 chords of forty. Weights that are more uneven than 100 to 1 take two or three times as long, and occasionally more. The time grows with up to the fourth power of the number of voices, so give a section one voice, and not each singer: one chord of 320 can take 10 seconds.
-
-`plan_ahead` takes about a twentieth of a second for a phrase of 1,000 four-voice chords with the limits pressing on most of them, and a quarter of a second for 20,000 in phrases of ten. The time grows in step with a phrase's length. The slowest phrases that were found, with very uneven weights, took 3 seconds for 20,000 chords of four voices, and 11 for 1,000 chords of forty. So allow 15 seconds for forty voices.
-
-Both take about as long with fixed notes as without, and `plan_ahead` takes about as long with a drift bound of 0 as with one of 0.01. What slows it is limits that press on a phrase: that usually takes up to 10 times as long as when there's room to spare, and occasionally over 30. A fixed note can bring that on, if it pushes the phrase against a limit that it would otherwise have kept clear of.
+Only the ratios between a chord's weights matter, and a huge one means "almost never give this up". With `plan_ahead`, weights count across a phrase, so a chord that weighs more is kept purer at its neighbors' expense. If your weights span more than a million to one, read "Huge weights" below.
 
 ## What's proved
 It's proved that a plan keeps your limits and fixed notes, and reports what it gives up. That it's as well tuned as it could be is only tested.
@@ -244,8 +247,8 @@ A weight that's negative or isn't finite panics where your code makes it, as doe
 ## What's only tested
 - That the offsets have the lowest cost, so that no interval is given up and no held note moved for nothing. The proofs above would allow a plan that ignored the weights and the held notes, as long as it listed every loss and slide. Plans are compared with an independent model, on random progressions, with ordinary weights and with huge ones of one or two sizes.
 - That the other notes are tuned around the fixed ones at the lowest cost. The model's random progressions are each tried with fixed notes and without.
-- That weights are brought into range by the rule under "Weights", and that the standard ones keep their ratios beside huge ones.
-- That where weights span a million to one or less, plans stay as they are from one version to the next: exactly with `plan`, and to a hundredth of a cent with `plan_ahead`. Tests have records of 400 and 100 random pieces.
+- That weights are brought into range by the rule under "Huge weights", and that the standard ones keep their ratios beside huge ones.
+- That 400 random pieces get exactly the plans that were recorded for them with `plan`, and that 100 get their recorded offsets to a hundredth of a cent with `plan_ahead`.
 - That a phrase that's planned ahead has the lowest cost, costs no more than it does chord by chord, and is the nearest to equal temperament of those that cost as little.
 - That a phrase is tuned exactly the same, whatever comes before or after it. Only a phrase's first chord is proved to be, and only with `plan`. For `plan_ahead`, it's also only tested that phrases begin and end where this page says.
 - That the table of pure intervals and the standard weights are those above. A test reads them from this page.
@@ -254,4 +257,20 @@ A weight that's negative or isn't finite panics where your code makes it, as doe
 - That a chord's offsets don't depend on the key or the tolerance, or with `plan` on later chords.
 - That the choir doesn't creep while it repeats an interval or holds a pedal note. With `plan`, around a cycle of chords that each hold a note, rounding can move it by about a hundredth of a cent a lap, within the bound.
 
-Nothing about speed is proved. Under "Speed", the first two times for each planner are measured by test/large.stet, on random pieces with fixed notes and without, when it's built with `stet build`. That script fails if either of `plan_ahead`'s reaches 5 seconds. test/long_phrases.sh holds three tightly limited pieces of forty voices to the 15 seconds, and times hundreds of long random phrases. Together, they may take at most three times as long with fixed notes as without, and likewise with a drift bound of 0. None of those with fixed notes or tight limits may take 50 times as long as with room to spare. The other times were measured by hand.
+Nothing about speed is proved. Scripts time large pieces and long phrases, with fixed notes and without, and fail if planning ahead is too slow.
+
+## Huge weights
+Leaving out those of 0, **weights count as given if they span up to a trillion (1e12) to one,** the hold weight among them. If they span more, the widest gaps between one weight and the next are all narrowed to the same ratio, just enough to fit, and the other gaps stay as they are.
+
+So beside huge weights of one or two sizes, however large, the standard ones keep their ratios to one another, and a gap that's narrowed is still at least 250,000 to 1. With more sizes the gaps get narrower, and nothing is promised beyond that rule. With `plan`, a hold may count as only a million times its chord's heaviest interval, which is enough to keep it still.
+
+With `plan_ahead`, weights are brought into range in the same way, but for the whole phrase at once, and it's by those weights that its cost is lowest. So if a phrase's weights span more than a trillion to one, a chord may be balanced less finely than `plan` would balance it.
+
+## Speed
+`plan` takes about half a second for 100,000 chords of four voices, and under 2 seconds for 1,000 chords of forty. Weights that are more uneven than 100 to 1 take two or three times as long, and occasionally more. The time grows with up to the fourth power of the number of voices, so give a section one voice, and not each singer: one chord of 320 can take 10 seconds.
+
+`plan_ahead` takes about a twentieth of a second for a phrase of 1,000 four-voice chords with the limits pressing on most of them, and a quarter of a second for 20,000 in phrases of ten. The time grows in step with a phrase's length. The slowest phrases that were found, with very uneven weights, took 3 seconds for 20,000 chords of four voices, and 11 for 1,000 chords of forty. So allow 15 seconds for forty voices.
+
+Both take about as long with fixed notes as without, and `plan_ahead` takes about as long with a drift bound of 0 as with one of 0.01. What slows it is limits that press on a phrase: that usually takes up to 10 times as long as when there's room to spare, and occasionally over 30. A fixed note can bring that on, if it pushes the phrase against a limit that it would otherwise have kept clear of.
+
+These times are for a program that's built with `stet build`. The first two for each planner come from test/large.stet, and the others were measured by hand.
