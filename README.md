@@ -274,3 +274,14 @@ With `plan_ahead`, weights are brought into range in the same way, but for the w
 Both take about as long with fixed notes as without, and `plan_ahead` takes about as long with a drift bound of 0 as with one of 0.01. What slows it is limits that press on a phrase: that usually takes up to 10 times as long as when there's room to spare, and occasionally over 30. A fixed note can bring that on, if it pushes the phrase against a limit that it would otherwise have kept clear of.
 
 These times are for a program that's built with `stet build`. The first two for each planner come from test/large.stet, and the others were measured by hand.
+
+## Working on the package
+Start at choir.stet, which has both planners. searches.stet says which search tunes what, and why.
+
+| Where | What belongs there |
+|-|-|
+| A .tests file beside a module | Tests of that module, which can see its private names. choir.tests has the planners' basic examples. |
+| tests/ | Tests of whole plans, which see only what a caller does, with a file for each topic. They share helpers.tests, random_pieces.tests and the independent model in model.tests. |
+| test/ | Scripts, for checks that need the compiler, a built program or a real clock. `stet test --scripts` runs them along with the tests. |
+| bench/ | Programs whose times only count if they're built with `stet build`. A script in test/ builds and runs each one. |
+| proofs/ | Lemmas, and in proofs/found/ the proofs that `stet prove` has saved. |
