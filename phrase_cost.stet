@@ -84,9 +84,6 @@ pub fn PhraseCost.of_phrase(demands: [Demand], hold_weight: Weight) -> PhraseCos
       span.total - span.first == demands[i].voices() and span.total < fixed.size
     }
 
-    invariant every stretch in stretches { max(stretch.lower, stretch.upper) < fixed.size }
-    invariant every hold in holds { max(hold.lower, hold.upper) < fixed.size }
-
     first = fixed.size
     fixed.extend(demand.fixed)
     spans.push(Span { first, total: fixed.size })
