@@ -79,6 +79,7 @@ pub fn plan(
     wishes = wishes_in(progression, at, weigh)
     lead_in = LeadIn(progression, tunings, hold_weight)
     tuned = tune(chord.fixed_offsets(), wishes, lead_in, limits, tolerance)
+    prove tuned.is_sound(chord.notes.size, limits)
     prove tuned.reports_losses(progression, at, weigh, tolerance)
     prove tuned.ignores_the_past(progression, at, limits, weigh, tolerance)
     tunings.push(tuned)
